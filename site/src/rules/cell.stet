@@ -1,0 +1,138 @@
+// One onion cell: purple sap, inside a membrane that lets only water through, inside a stiff wall.
+import ./mix { Mix, Share, are_conserved, strength_of }
+
+// The pressure of a wall that's stretched to hold twice its capacity, in the units of a strength.
+const wall_stiffness = 70_000
+
+// How many units of water cross one square of membrane at a time, for each unit of suction.
+const permeability = 3
+
+pub const scalding_celsius = 60
+
+pub type Membrane = whole | pricked | scalded
+pub type Capacity = Size where it > 0
+
+// `capacity` is the water that fills the wall without stretching it.
+pub type Cell {
+  pub readonly sap: Mix,
+  pub readonly capacity: Capacity,
+  pub readonly membrane: Membrane = :whole,
+  pub readonly first_pigment: Size,
+}
+  // An unbroken cell has all the pigment that it began with, and never dries out.
+  claim if @membrane == :whole { @sap.pigment == @first_pigment and @sap.water > 0 }
+
+// A cell that has soaked in pure water, and holds `swelling` units more than its capacity. It gets
+// just enough sugar to keep it so.
+pub fn Cell.new(capacity: Capacity, swelling: Size, pigment: Size) -> Cell {
+  claim result.membrane == :whole and result.first_pigment == pigment
+
+  water = capacity + swelling
+  sugar = (wall_pressure(water, capacity) * water).ceil_div(mix.million)
+  Cell { sap: Mix { water, sugar, pigment }, capacity, first_pigment: pigment }
+}
+
+fn wall_pressure(water: Int, capacity: Capacity) -> Int {
+  // A wall never pulls, and pushes only when it's stretched.
+  claim result >= 0
+  claim if water <= capacity { result == 0 }
+
+  max(water - capacity, 0) * wall_stiffness / capacity
+}
+
+pub fn Cell.pressure(self) -> Int { wall_pressure(@sap.water, @capacity) }
+
+// How hard the cell would draw water from the bath, once it had taken in `gain` more units. It's
+// negative if water would be drawn out.
+pub fn Cell.suction(self, bath: Mix, gain: Int = 0) -> Int {
+  strength_of(@sap.particles(), @sap.water + gain)
+    - strength_of(bath.particles(), bath.water - gain)
+    - wall_pressure(@sap.water + gain, @capacity)
+}
+
+// Whether the cell can gain this much water, or lose it if it's negative, without passing the
+// balance or leaving either side dry.
+fn Cell.can_gain(self, bath: Mix, gain: Int) -> Bool {
+  if @sap.water + gain <= 0 or bath.water - gain <= 0 { return false }
+  if gain > 0 { @suction(bath, gain) >= 0 } else { @suction(bath, gain) <= 0 }
+}
+
+// Lets some water cross a whole membrane, between the sap and one square of the bath.
+pub fn Cell.soak(edit self, edit bath: Mix) {
+  spec water_before = old @sap.water
+  spec pull_before = net_pull(old self, old bath)
+  spec is_working = old @membrane == :whole and old bath.water > 0
+
+  // Only water crosses, and none is lost on the way.
+  claim are_conserved(old @sap, old bath, @sap, bath)
+  claim bath == Mix { ..old bath, water: bath.water }
+  claim @membrane == old @membrane and @first_pigment == old @first_pigment
+
+  // Water goes the way that it's pulled, and never past the point of balance.
+  claim if @sap.water > water_before { pull_before > 0 and net_pull(self, bath) >= 0 }
+  claim if @sap.water < water_before { pull_before < 0 and net_pull(self, bath) <= 0 }
+
+  // It doesn't stop until one more unit would be too many.
+  claim if is_working and pull_before > 0 and (old self).can_gain(old bath, 1) {
+    @sap.water > water_before
+  }
+
+  claim if is_working and pull_before < 0 and (old self).can_gain(old bath, -1) {
+    @sap.water < water_before
+  }
+
+  // However strengths are rounded, water never goes toward the weaker solution, unless a stretched
+  // wall squeezes it out.
+  claim if @sap.water > water_before { is_stronger(old @sap, old bath) }
+  claim if @sap.water < water_before { is_stronger(old bath, old @sap) or water_before > @capacity }
+
+  if @membrane != :whole or bath.water == 0 { return }
+  proof rounding_keeps_order(@sap, bath)
+  proof rounding_keeps_order(bath, @sap)
+  var gain = @suction(bath) * permeability
+  while gain != 0 and not @can_gain(bath, gain) { gain /= 2 }
+  @sap.water += gain
+  bath.water -= gain
+}
+
+spec fn net_pull(cell: Cell, bath: Mix) -> Int {
+  cell.sap.strength() - bath.strength() - cell.pressure()
+}
+
+spec fn is_stronger(a: Mix, b: Mix) -> Bool {
+  (2 * a.salt + a.sugar) * b.water > (2 * b.salt + b.sugar) * a.water
+}
+
+proof fn rounding_keeps_order(a: Mix, b: Mix) {
+  require a.water > 0 and b.water > 0
+  claim if a.strength() > b.strength() { is_stronger(a, b) }
+
+  if a.strength() > b.strength() {
+    prove a.particles() * mix.million >= a.strength() * a.water
+    prove b.particles() * mix.million < a.strength() * b.water
+    prove a.particles() * mix.million * b.water >= a.strength() * a.water * b.water
+    prove b.particles() * mix.million * a.water < a.strength() * a.water * b.water
+  }
+}
+
+// Lets a share of a broken cell's sap run out into the bath.
+pub fn Cell.bleed(edit self, edit bath: Mix, share: Share) {
+  claim are_conserved(old @sap, old bath, @sap, bath)
+  claim @membrane == old @membrane and @first_pigment == old @first_pigment
+  claim if @membrane == :whole { bath == old bath }
+
+  if @membrane != :whole { @sap.pour(edit bath, share) }
+}
+
+pub fn Cell.prick(edit self) {
+  claim @membrane != :whole and @sap == old @sap
+
+  if @membrane == :whole { @membrane = :pricked }
+}
+
+pub fn Cell.heat_to(edit self, celsius: Int) {
+  claim (@membrane == :whole) == (old @membrane == :whole and celsius < 60)
+  claim @sap == old @sap
+
+  if @membrane == :whole and celsius >= scalding_celsius { @membrane = :scalded }
+}

@@ -1,0 +1,53 @@
+// A body of liquid, counted in whole units.
+
+pub const million = 1_000_000
+
+// A part of something, in millionths.
+pub type Share = Int where 0 <= it <= million
+
+pub data Mix { water: Size = 0, salt: Size = 0, sugar: Size = 0, pigment: Size = 0 }
+
+// Salt dissolves into two ions, so it counts twice. Pigment is only a trace, and doesn't count.
+pub fn Mix.particles(self) -> Int { 2 * @salt + @sugar }
+
+// How many dissolved particles there are for each million units of water.
+pub fn Mix.strength(self) -> Int { strength_of(@particles(), @water) }
+
+pub fn strength_of(particles: Int, water: Int) -> Int { particles * million / max(water, 1) }
+
+// The same share of each substance, rounded down.
+pub fn Mix.portion(self, share: Share) -> Mix {
+  Mix {
+    water: @water * share / million,
+    salt: @salt * share / million,
+    sugar: @sugar * share / million,
+    pigment: @pigment * share / million,
+  }
+}
+
+pub fn Mix.add(edit self, other: Mix) {
+  @water += other.water
+  @salt += other.salt
+  @sugar += other.sugar
+  @pigment += other.pigment
+}
+
+// Moves a share of this liquid into another.
+pub fn Mix.pour(edit self, edit into: Mix, share: Share) {
+  claim are_conserved(old self, old into, self, into)
+
+  poured = @portion(share)
+  @water -= poured.water
+  @salt -= poured.salt
+  @sugar -= poured.sugar
+  @pigment -= poured.pigment
+  into.add(poured)
+}
+
+// Whether two liquids hold as much of each substance between them as they did before.
+pub spec fn are_conserved(a_before: Mix, b_before: Mix, a: Mix, b: Mix) -> Bool {
+  a.water + b.water == a_before.water + b_before.water
+    and a.salt + b.salt == a_before.salt + b_before.salt
+    and a.sugar + b.sugar == a_before.sugar + b_before.sugar
+    and a.pigment + b.pigment == a_before.pigment + b_before.pigment
+}
