@@ -15,16 +15,6 @@ pub fn Mix.strength(self) -> Int { strength_of(@particles(), @water) }
 
 pub fn strength_of(particles: Int, water: Int) -> Int { particles * million / max(water, 1) }
 
-// The same share of each substance, rounded down.
-pub fn Mix.portion(self, share: Share) -> Mix {
-  Mix {
-    water: @water * share / million,
-    salt: @salt * share / million,
-    sugar: @sugar * share / million,
-    pigment: @pigment * share / million,
-  }
-}
-
 pub fn Mix.add(edit self, other: Mix) {
   @water += other.water
   @salt += other.salt
@@ -32,17 +22,21 @@ pub fn Mix.add(edit self, other: Mix) {
   @pigment += other.pigment
 }
 
-// Moves a share of this liquid into another.
-pub fn Mix.pour(edit self, edit into: Mix, share: Share) {
-  claim are_conserved(old self, old into, self, into)
+// Each of two liquids gives the other a share of all that's in it.
+pub fn Mix.trade(edit self, edit other: Mix, given: Share, taken: Share) {
+  claim are_conserved(old self, old other, self, other)
 
-  poured = @portion(share)
-  @water -= poured.water
-  @salt -= poured.salt
-  @sugar -= poured.sugar
-  @pigment -= poured.pigment
-  into.add(poured)
+  water = (@water * given - other.water * taken) / million
+  salt = (@salt * given - other.salt * taken) / million
+  sugar = (@sugar * given - other.sugar * taken) / million
+  pigment = (@pigment * given - other.pigment * taken) / million
+  (@water, other.water) = (@water - water, other.water + water)
+  (@salt, other.salt) = (@salt - salt, other.salt + salt)
+  (@sugar, other.sugar) = (@sugar - sugar, other.sugar + sugar)
+  (@pigment, other.pigment) = (@pigment - pigment, other.pigment + pigment)
 }
+
+pub fn Mix.pour(edit self, edit into: Mix, share: Share) { @trade(edit into, share, 0) }
 
 // Whether two liquids hold as much of each substance between them as they did before.
 pub spec fn are_conserved(a_before: Mix, b_before: Mix, a: Mix, b: Mix) -> Bool {
