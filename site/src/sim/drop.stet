@@ -1,0 +1,40 @@
+// A drop from the pipette, which runs in under the coverslip over a few steps.
+import shading { Vec2 }
+import ../rules/mix { Mix }
+import ../rules/slide { Slide }
+import ./grid
+
+pub const radius = 9.0
+const pouring_steps = 10
+const lasting_steps = 36
+
+// A liter of water is 55.5 moles, and a unit of water, salt or sugar is the same part of a mole.
+pub const water_millimolar = 55_500
+
+pub type Liquid = water | brine | syrup
+
+// What's in the pipette. Pure water ignores `millimolar`.
+pub data Solution { liquid: Liquid, millimolar: Size = 0 }
+
+fn Solution.measure(self, water: Size) -> Mix {
+  dissolved = water * @millimolar / water_millimolar
+  match @liquid {
+    :water => Mix { water }
+    :brine => Mix { water, salt: dissolved }
+    :syrup => Mix { water, sugar: dissolved }
+  }
+}
+
+pub data Drop { place: Vec2, solution: Solution, age: Int = 0 }
+
+pub fn Drop.step(edit self, edit slide: Slide) {
+  @age += 1
+  if @age > pouring_steps { return }
+  for spot in grid.patch(@place, radius) {
+    water = (spot.weight * 0.34 * F64(grid.depth)).to_int_clamped(0, grid.depth)
+    slide.drip(spot.square, @solution.measure(water))
+  }
+}
+
+// A drop's ripples outlast its pouring. This goes from 0 to 1 as they spread and fade.
+pub fn Drop.progress(self) -> F32 { F32(@age) / F32(lasting_steps) }

@@ -1,0 +1,34 @@
+// A strip of filter paper. It's held to the edge that's farthest from the pipette, where it soaks
+// up the surplus, and so draws each drop through the skin.
+import shading { Vec2 }
+import ../rules/mix { million }
+import ../rules/slide { Slide }
+import ./grid
+
+pub const width = 56
+pub const overlap = 4
+
+pub type Edge = left | right
+
+pub type Paper { pub readonly edge: Edge = :right }
+
+pub fn Paper.new() -> Paper { Paper {} }
+
+pub fn Paper.move_opposite(edit self, place: Vec2) {
+  @edge = if place.x > grid.middle.x { :left } else { :right }
+}
+
+pub fn Paper.step(edit self, edit slide: Slide) {
+  left = if @edge == :left { 0 } else { grid.columns - overlap }
+  top = (grid.rows - width) / 2
+  for row in top..top + width {
+    for column in left..left + overlap { blot_surplus(edit slide, row * grid.columns + column) }
+  }
+}
+
+fn blot_surplus(edit slide: Slide, square: Int) {
+  water = slide.squares[square].water
+  if water > grid.depth {
+    slide.blot(square, (water - grid.depth) * million / water * 2 / 3)
+  }
+}

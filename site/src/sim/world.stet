@@ -1,0 +1,56 @@
+// A slide of red onion skin, and all that can be done to it. Nothing here needs a GPU.
+import shading { Vec2 }
+import ../rules/mix { Mix }
+import ../rules/slide { Slide }
+import ./current { Current }
+import ./drop { Drop, Solution }
+import ./grid
+import ./paper { Paper }
+import ./skin
+import ./tissue { Site }
+
+pub const steps_per_second = 30
+
+pub type World {
+  pub readonly slide: Slide,
+  pub readonly sites: List<Site>,
+  pub readonly drops: List<Drop> = [],
+  pub readonly paper: Paper,
+  pub readonly steps: Int = 0,
+  current: Current,
+}
+
+// A piece of skin that's mounted in pure water. Each number gives a different one.
+pub fn World.new(number: Int) -> World {
+  var slide = Slide(grid.square_count), sites = List<Site>()
+  for square in 0..grid.square_count { slide.drip(square, Mix { water: grid.depth }) }
+  for k, chamber in skin.peel(number) {
+    sites.push(Site(edit slide, chamber, (number * 100 + k) * 100))
+  }
+
+  World { slide, sites, paper: Paper(), current: Current() }
+}
+
+pub fn World.seconds(self) -> F64 { F64(@steps) / F64(steps_per_second) }
+
+// The id of the cell that covers a place's square.
+pub fn World.cell_at(self, place: Vec2) -> Int? {
+  square = grid.square_at(place)
+  @sites.find_where(site => site.chamber.squares.has(square))
+}
+
+// A drop that falls beside the coverslip runs in at the nearest edge.
+pub fn World.drip(edit self, place: Vec2, solution: Solution) {
+  margin = shading.vec2(4, 4)
+  @drops.push(Drop { place: place.max(margin).min(grid.size - margin), solution })
+  @paper.move_opposite(place)
+}
+
+pub fn World.step(edit self) {
+  @steps += 1
+  for edit drop in @drops { drop.step(edit @slide) }
+  @drops.retain(drop => drop.progress() < 1.0)
+  @current.step(edit @slide, @seconds())
+  @paper.step(edit @slide)
+  for edit site in @sites { site.step(edit @slide, @steps) }
+}
