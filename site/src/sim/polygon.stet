@@ -58,3 +58,20 @@ pub fn clip(corners: [Vec2], kept: HalfPlane) -> List<Vec2> {
 
   clipped
 }
+
+// Points that are evenly spaced along the sides.
+pub fn spaced_points(corners: [Vec2], count: Size) -> List<Vec2> {
+  spacing = perimeter(corners) / F32(count)
+  List.filled_by(count, k => point_along(corners, F32(k) * spacing))
+}
+
+fn point_along(corners: [Vec2], distance: F32) -> Vec2 {
+  var left = distance
+  for k, corner in corners {
+    side = next(corners, k) - corner
+    if left < side.length() { return corner + side * (left / side.length()) }
+    left -= side.length()
+  }
+
+  corners[0]
+}
