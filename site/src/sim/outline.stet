@@ -11,7 +11,7 @@ pub const wall_thickness = 0.3
 
 const tension = 0.5
 const most_pressure = 0.6
-const relaxations = 4
+const relaxations = 2
 
 // A weak pull toward a smaller copy of the wall keeps the ring from pinching in two.
 const skeleton = 0.015

@@ -10,7 +10,7 @@ const stretch = vec2(20, 8.6)
 const row_spacing = 0.9
 
 // How far from the middle of the slide a cell's corners may be. The rest is open water.
-const reach = vec2(65, 45)
+const reach = vec2(69, 49)
 
 // The room inside one cell's wall. `squares` are those whose centers are in it.
 pub data Chamber { corners: List<Vec2>, sides: List<HalfPlane>, center: Vec2, squares: List<Int> }

@@ -1,0 +1,37 @@
+// Which part of the slide the canvas shows.
+import shading { Camera2d, Vec2, vec2 }
+import extra/gestures { Motion }
+import extra/zoomable/zoom { Extent, Zoom }
+import ../sim/grid
+
+pub const most_zoom = 8.0
+
+// The picture has the coverslip, and a little of the glass around it.
+const margin = 6.0
+const picture = grid.size + 2.0 * margin
+
+// The width and the height are the canvas's, in the pixels that pointer events use.
+pub data Eyepiece { width: F64 = 1.0, height: F64 = 1.0, zoom: Zoom = Zoom() }
+
+fn Eyepiece.extents(self) -> (Extent, Extent) {
+  fit = min(@width / F64(picture.x), @height / F64(picture.y))
+  (Extent(@width, F64(picture.x) * fit), Extent(@height, F64(picture.y) * fit))
+}
+
+// The place on the slide that's drawn at a pixel.
+pub fn Eyepiece.place_at(self, x: F64, y: F64) -> Vec2 {
+  (across, down) = @extents()
+  right = zoom.point_at(x, @zoom.x, @zoom.scale, across)
+  below = zoom.point_at(y, @zoom.y, @zoom.scale, down)
+  vec2(F32(right), F32(below)) * picture - margin
+}
+
+pub fn Eyepiece.camera(self) -> Camera2d {
+  top_left = @place_at(0.0, 0.0)
+  Camera2d { top_left, size: @place_at(@width, @height) - top_left }
+}
+
+pub fn Eyepiece.follow(edit self, motion: Motion) {
+  (across, down) = @extents()
+  @zoom.follow(motion, across, down, most_zoom)
+}
