@@ -15,7 +15,7 @@ const friction = 0.009
 const smoothing = 0.05
 
 // How much of their depth two neighbors swap in a step, even in still water.
-const diffusion = 0.012
+const diffusion = 0.035
 
 // What crosses each square's right and bottom sides, in depths.
 type Flows {

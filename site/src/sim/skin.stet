@@ -16,7 +16,7 @@ const reach = vec2(69, 49)
 pub data Chamber { corners: List<Vec2>, sides: List<HalfPlane>, center: Vec2, squares: List<Int> }
 
 // Without the margin, rounding could put a point of a wall in both of its cells.
-fn Chamber.has(self, place: Vec2) -> Bool { @sides.all(side => side.depth_of(place) > 0.001) }
+pub fn Chamber.has(self, place: Vec2) -> Bool { @sides.all(side => side.depth_of(place) > 0.001) }
 
 // Each number gives a different piece of skin.
 pub fn peel(number: Int) -> List<Chamber> {

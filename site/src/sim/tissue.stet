@@ -1,5 +1,5 @@
 // A cell's place in the skin, which decides the squares that it soaks in.
-import shading { random }
+import shading { Vec2, random }
 import ../rules/cell { Cell }
 import ../rules/slide { Slide }
 import ./grid
@@ -13,8 +13,19 @@ pub const pigment_per_square = 1_000_000
 // In each step, a cell soaks in one of every so many of its squares.
 const soaking_turns = 3
 
-// `id` is the cell's position in the slide's list.
-pub type Site { pub readonly id: Int, pub readonly chamber: Chamber, pub readonly outline: Outline }
+// The millionths of its sap that a cell loses in a step, through the middle of a wound, or through
+// the whole of a scalded membrane.
+const wound_share = 2400.0
+const scalded_share = 7000
+
+// `id` is the cell's position in the slide's list, and `wound` is where a needle broke it.
+pub type Site {
+  pub readonly id: Int,
+  pub readonly chamber: Chamber,
+  pub readonly outline: Outline,
+  pub readonly wound: Vec2? = none,
+  coverage: F32 = 1.0,
+}
 
 // Mounts a new cell on the slide. No two are quite as sweet or as purple as each other.
 pub fn Site.new(edit slide: Slide, take chamber: Chamber, seed: Int) -> Site {
@@ -29,16 +40,37 @@ fn between(low: Int, high: Int, seed: Int) -> Int {
   low + (random(seed) * F32(high - low)).to_int_clamped()
 }
 
+pub fn Site.prick(edit self, edit slide: Slide, place: Vec2) {
+  if slide.cells[@id].membrane == :whole { @wound = place }
+  slide.prick(@id)
+}
+
 pub fn Site.step(edit self, edit slide: Slide, turn: Int) {
   squares = @chamber.squares
-  for k in turn % soaking_turns..squares.size by soaking_turns { slide.soak(@id, squares[k]) }
+  if slide.cells[@id].membrane == :whole {
+    for k in turn % soaking_turns..squares.size by soaking_turns { slide.soak(@id, squares[k]) }
+  } else if @wound is some(wound) {
+    for spot in grid.patch(wound, 2.2) {
+      slide.bleed(@id, spot.square, (spot.weight * wound_share).to_int_clamped())
+    }
+  } else {
+    for square in squares { slide.bleed(@id, square, scalded_share / squares.size) }
+  }
+
   @reshape(slide)
 }
 
-// A cell that's only just full has round corners, and it takes pressure to push it into them.
+// A cell that's only just full has round corners, and it takes pressure to push it into them. A
+// broken one leaves an empty bag.
 fn Site.reshape(edit self, slide: Slide) {
-  coverage = min(fullness(slide.cells[@id]) * 0.95, 1.0)
-  @outline.step(coverage, place => F32(slide.squares[grid.square_at(place)].strength()) * 8.0e-6)
+  cell = slide.cells[@id]
+  @coverage = match cell.membrane {
+    :whole => min(fullness(cell) * 0.95, 1.0)
+    :pricked => min(0.4 + fullness(cell) * 0.55, @coverage)
+    :scalded => min(0.7 + fullness(cell) * 0.3, @coverage)
+  }
+
+  @outline.step(@coverage, place => F32(slide.squares[grid.square_at(place)].strength()) * 8.0e-6)
 }
 
 // This is 1 when the sap just fills the wall.

@@ -8,6 +8,7 @@ import ./grid
 import ./paper { Paper }
 import ./skin
 import ./tissue { Site }
+import ./warmth { Warmth }
 
 pub const steps_per_second = 30
 
@@ -16,6 +17,7 @@ pub type World {
   pub readonly sites: List<Site>,
   pub readonly drops: List<Drop> = [],
   pub readonly paper: Paper,
+  pub readonly warmth: Warmth,
   pub readonly steps: Int = 0,
   current: Current,
 }
@@ -28,15 +30,14 @@ pub fn World.new(number: Int) -> World {
     sites.push(Site(edit slide, chamber, (number * 100 + k) * 100))
   }
 
-  World { slide, sites, paper: Paper(), current: Current() }
+  World { slide, sites, paper: Paper(), warmth: Warmth(), current: Current() }
 }
 
 pub fn World.seconds(self) -> F64 { F64(@steps) / F64(steps_per_second) }
 
-// The id of the cell that covers a place's square.
+// The id of the cell whose wall is round a place.
 pub fn World.cell_at(self, place: Vec2) -> Int? {
-  square = grid.square_at(place)
-  @sites.find_where(site => site.chamber.squares.has(square))
+  @sites.find_where(site => site.chamber.has(place))
 }
 
 // A drop that falls beside the coverslip runs in at the nearest edge.
@@ -46,11 +47,22 @@ pub fn World.drip(edit self, place: Vec2, solution: Solution) {
   @paper.move_opposite(place)
 }
 
+pub fn World.prick(edit self, place: Vec2) {
+  if @cell_at(place) is some(id) { @sites[id].prick(edit @slide, place) }
+}
+
+// Holds a flame under a place for one step.
+pub fn World.warm(edit self, place: Vec2) { @warmth.hold_flame(place) }
+
 pub fn World.step(edit self) {
   @steps += 1
   for edit drop in @drops { drop.step(edit @slide) }
   @drops.retain(drop => drop.progress() < 1.0)
   @current.step(edit @slide, @seconds())
   @paper.step(edit @slide)
-  for edit site in @sites { site.step(edit @slide, @steps) }
+  @warmth.step()
+  for edit site in @sites {
+    @slide.heat_to(site.id, @warmth.hottest(site.chamber.squares))
+    site.step(edit @slide, @steps)
+  }
 }

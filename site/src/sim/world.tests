@@ -1,5 +1,5 @@
 import shading { vec2 }
-import ../rules/cell { Cell }
+import ../rules/cell { Cell, Membrane }
 
 const left_edge = vec2(4, 52)
 const near = vec2(24, 52)
@@ -57,4 +57,64 @@ test "the paper soaks up as much as was dripped" {
   world.irrigate(water, 3)
   world.run(8)
   expect 90 <= world.slide.blotted.water * 100 / (world.slide.supplied.water - before) <= 110
+}
+
+fn World.count(self, membrane: Membrane) -> Int {
+  @slide.cells.count(cell => cell.membrane == membrane)
+}
+
+test "a pricked cell bleeds among its neighbors, which keep their own pigment" {
+  var world = World(1)
+  before = world.cell(grid.middle).sap.pigment
+  world.prick(grid.middle)
+  world.run(8)
+  expect world.count(:pricked) == 1
+  expect world.cell(grid.middle).sap.pigment < before / 10
+  expect world.slide.in_bath().pigment == before - world.cell(grid.middle).sap.pigment
+
+  stained = world.sites.count(
+    site => site.chamber.squares.sum(square => world.slide.squares[square].pigment) > before / 50
+  )
+  expect stained >= 3
+}
+
+test "a needle that misses the skin breaks nothing" {
+  var world = World(1)
+  world.prick(each(vec2(1, 1), vec2(-500, 52)))
+  expect world.count(:whole) == world.sites.size
+}
+
+test "a brief flame is harmless, and a longer one scalds the cells above it" {
+  var world = World(1)
+  for step in 0..60 {
+    world.warm(near)
+    world.step()
+    if step == 15 { expect world.count(:scalded) == 0 }
+  }
+
+  expect world.cell(near).membrane == :scalded
+  expect world.count(:scalded) < 10
+  expect world.slide.squares[grid.square_at(near)].pigment > 0
+
+  world.run(12)
+  expect world.warmth.hottest([grid.square_at(near)]) < 25
+}
+
+test "the books balance, and the film settles, after everything is done at once" {
+  var world = World(2)
+  for step in 0..90 {
+    place = vec2(shading.random(step), shading.random(step + 100)) * grid.size
+    world.drip(vec2(-9, -9), Solution { liquid: :brine, millimolar: 1000 })
+    world.drip(place, Solution { liquid: :syrup, millimolar: 1000 })
+    if step % 9 == 0 { world.prick(place) }
+    world.warm(far)
+    world.step()
+  }
+
+  world.run(20)
+  var found = world.slide.in_cells()
+  found.add(world.slide.in_bath())
+  found.add(world.slide.blotted)
+  expect found == world.slide.supplied
+  expect world.slide.squares.all(liquid => grid.depth / 2 < liquid.water < grid.depth * 3 / 2)
 }
