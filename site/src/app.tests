@@ -61,6 +61,8 @@ fn far_end(chamber: Chamber) -> Vec2 {
 
 fn is_purple(color: TestColor) -> Bool { color.r > color.g + 30 and color.b > color.g + 30 }
 
+fn is_aqua(color: TestColor) -> Bool { color.g > color.r + 15 and color.b > color.r + 15 }
+
 test "a cell pulls away from its wall in brine, and deepens in color" {
   set_time_limit(4m)
   tab = open_microscope()
@@ -74,4 +76,5 @@ test "a cell pulls away from its wall in brine, and deepens in color" {
   look(tab)
   expect not is_purple(color_of(tab, far_end(cell)))
   expect color_of(tab, cell.center).g < plump.g - 20
+  expect is_aqua(color_of(tab, vec2(3, 40))) and not is_aqua(color_of(tab, vec2(140, 10)))
 }

@@ -8,7 +8,7 @@ import ../sim/skin { Chamber }
 import ../sim/tissue { Site }
 import ./lens { Lens, lamp }
 
-const cellulose = rgb(0.92, 0.8, 0.8)
+const cellulose = rgb(0.86, 0.62, 0.7)
 const seam = rgb(0.2, 0.11, 0.2)
 
 data Room { id: u8, quad: Quad }

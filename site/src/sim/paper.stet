@@ -10,15 +10,18 @@ pub const overlap = 4
 
 pub type Edge = left | right
 
-pub type Paper { pub readonly edge: Edge = :right }
+// `reach` goes from 0 to 1 as the strip is seen to slide into place.
+pub type Paper { pub readonly edge: Edge = :right, pub readonly reach: F32 = 1.0 }
 
 pub fn Paper.new() -> Paper { Paper {} }
 
 pub fn Paper.move_opposite(edit self, place: Vec2) {
-  @edge = if place.x > grid.middle.x { :left } else { :right }
+  edge = if place.x > grid.middle.x { Edge.left } else { Edge.right }
+  if edge != @edge { (@edge, @reach) = (edge, 0.0) }
 }
 
 pub fn Paper.step(edit self, edit slide: Slide) {
+  @reach += (1.0 - @reach) * 0.2
   left = if @edge == :left { 0 } else { grid.columns - overlap }
   top = (grid.rows - width) / 2
   for row in top..top + width {
