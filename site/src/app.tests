@@ -1,5 +1,5 @@
-import shading { vec2 }
-import test_tabs { BrowserTab, TestColor, css, open_blank_tab, wait }
+import shading { Vec2, vec2 }
+import test_tabs { BrowserTab, TestColor, css, open_blank_tab, open_tab, wait }
 import ./sim/skin { Chamber }
 
 with test_tabs
@@ -63,6 +63,8 @@ fn is_purple(color: TestColor) -> Bool { color.r > color.g + 30 and color.b > co
 
 fn is_aqua(color: TestColor) -> Bool { color.g > color.r + 15 and color.b > color.r + 15 }
 
+fn is_orange(color: TestColor) -> Bool { color.r > color.g and color.g > color.b + 15 }
+
 test "a cell pulls away from its wall in brine, and deepens in color" {
   set_time_limit(4m)
   tab = open_microscope()
@@ -77,4 +79,73 @@ test "a cell pulls away from its wall in brine, and deepens in color" {
   expect not is_purple(color_of(tab, far_end(cell)))
   expect color_of(tab, cell.center).g < plump.g - 20
   expect is_aqua(color_of(tab, vec2(3, 40))) and not is_aqua(color_of(tab, vec2(140, 10)))
+}
+
+test "the needle drains a cell, and the flame glows, each where it's held" {
+  set_time_limit(4m)
+  tab = open_microscope()
+  (cell, open_water) = (chamber_near(vec2(60, 30)), vec2(130, 100))
+  tab.click("Needle")
+  hold(tab, far_end(cell), 100ms)
+  pass_time(tab, 4s)
+  tab.click("Flame")
+  hold(tab, open_water, 2s)
+  look(tab)
+  expect is_orange(color_of(tab, open_water)) and not is_orange(color_of(tab, vec2(10, 100)))
+
+  // The sap has gone from one end of the cell, and has stained the water at the other.
+  (drained, stained) =
+    (color_of(tab, cell.center.mix(far_end(cell), -0.9)), color_of(tab, far_end(cell)))
+  expect drained.g > 160
+  expect stained.r > stained.b and stained.b > stained.g + 20
+}
+
+test "sugar tints the water amber, and rinsing clears it" {
+  set_time_limit(4m)
+  tab = open_microscope()
+  corner = vec2(6, 6)
+  tab.click("Sugar")
+  hold(tab, corner, 1s)
+  look(tab)
+  expect is_orange(color_of(tab, vec2(4, 9)))
+
+  tab.click("Water")
+  hold(tab, corner, 2s)
+  look(tab)
+  expect not is_orange(color_of(tab, vec2(4, 9)))
+}
+
+test "the paper moves opposite the pipette, and the slide outlasts the GPU" {
+  set_time_limit(4m)
+  tab = open_microscope()
+  (left, right) = (vec2(-2, 52), vec2(146, 52))
+  look(tab)
+  expect color_of(tab, left).g < 80 and color_of(tab, right).g > 160
+
+  hold(tab, vec2(138, 98), 1s)
+  tab.lose_gpu(missing_for: 1s)
+  pass_time(tab, 2200ms)
+  look(tab)
+  expect color_of(tab, left).g > 160 and color_of(tab, right).g < 80
+  expect is_aqua(color_of(tab, vec2(135, 101)))
+
+  tab.click("Fresh slide")
+  pass_time(tab, 200ms)
+  look(tab)
+  expect not is_aqua(color_of(tab, vec2(135, 101)))
+}
+
+test "the number keys choose tools, and only solutions have a strength" {
+  tab = open_tab("/")
+  tab.type("Strength", "250")
+  expect tab.texts(css("output")) == ["0.25 mol/L"]
+  tab.click("Sugar")
+  tab.press("4")
+  expect tab.texts(css(".tool[aria-pressed=true]")) == ["Needle"]
+  expect tab.is_visible("Prick a cell, or scratch across several.")
+  expect tab.is_disabled("Strength")
+}
+
+test "a browser with no GPU is told so" {
+  expect open_tab("/").is_visible("This page needs WebGPU.")
 }

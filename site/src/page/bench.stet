@@ -1,0 +1,100 @@
+// The page's state, and the loop that steps the world and draws it.
+import browser
+import gpu
+import graphics
+import shading { Vec2 }
+import extra/gestures { Motion }
+import ../draw/scene
+import ../sim/grid
+import ../sim/hand { Hand, Tool }
+import ../sim/world { World, steps_per_second }
+import ./eyepiece { Eyepiece }
+
+pub var has_gpu: Bool? = none
+pub var student = Hand()
+pub var viewer = Eyepiece {}
+pub var is_paused = false
+var screen: HTMLCanvasElement? = none
+var slide_number = 1
+
+// ## Controls
+
+pub fn attach(canvas: HTMLCanvasElement) { @screen = canvas }
+
+pub fn pick_up(tool: Tool) {
+  @student.lift()
+  @student.tool = tool
+}
+
+pub fn set_strength(millimolar: Size) { @student.millimolar = millimolar }
+
+pub fn toggle_pause() { @is_paused = not @is_paused }
+
+pub fn mount_fresh_slide() { @slide_number += 1 }
+
+pub fn move_view(motion: Motion) { @viewer.follow(motion) }
+
+pub fn point_at(x: F64, y: F64) { @student.place = @viewer.place_at(x, y) }
+
+pub fn nudge(by: Vec2) {
+  @student.place = ((@student.place else grid.middle) + by).max(Vec2.zero()).min(grid.size)
+}
+
+pub fn press() {
+  if @student.tool != :look { @is_paused = false }
+  @student.press()
+}
+
+pub fn lift() { @student.lift() }
+
+// ## Running
+
+// A browser may take its GPU away, as after a long sleep, and then have none for a while.
+task find_gpu {
+  loop {
+    @has_gpu = await gpu.start()
+    if @has_gpu == true {
+      await gpu.lost()
+      @has_gpu = none
+    }
+
+    await sleep(2s)
+  }
+}
+
+// The world keeps nothing on the GPU, so it only has to wait while there's none.
+task play {
+  restart on @slide_number
+
+  var world = World(@slide_number)
+  var last_frame = await Window.next_frame(), steps_due = 0.25
+  loop {
+    now = await Window.next_frame()
+    seconds = (now - replace(edit last_frame, now)) / 1000.0
+    canvas = @screen else continue
+    if @has_gpu != true { continue }
+
+    // A hidden tab gets no frames, so the gap is limited.
+    if not @is_paused {
+      steps_due = min(steps_due + seconds * F64(steps_per_second), 3.25)
+    }
+
+    while steps_due >= 1.0 {
+      step(edit world)
+      steps_due -= 1.0
+    }
+
+    show(canvas, world)
+  }
+}
+
+fn step(edit world: World) {
+  @student.step(edit world)
+  world.step()
+}
+
+fn show(canvas: HTMLCanvasElement, world: World) {
+  graphics.resize_to_display(canvas)
+  (@viewer.width, @viewer.height) = (F64(canvas.client_width), F64(canvas.client_height))
+  scene.draw(canvas, world, @viewer.camera())
+}
