@@ -25,6 +25,9 @@ aside p { margin: 0; }
 aside section { display: grid; gap: 8px; }
 aside footer { display: grid; grid-template-columns: 1fr 1fr; gap: 6px; margin-top: auto; }
 
+main button { background: #31253d; }
+main button:hover { background: #403050; }
+
 .tools { display: grid; grid-template-columns: repeat(3, 1fr); gap: 6px; }
 .tool { --tint: #d9d2e2; flex-direction: column; gap: 2px; height: auto; padding: 8px 0 5px; }
 .tool.brine { --tint: var(--brine); }
@@ -37,6 +40,35 @@ aside footer { display: grid; grid-template-columns: 1fr 1fr; gap: 6px; margin-t
 .hint { min-height: 2lh; font-size: 13px; }
 .strength { display: flex; align-items: center; gap: 10px; white-space: nowrap; font-variant-numeric: tabular-nums; }
 .strength input { flex: 1; min-width: 0; }
+
+.turgid, .sap { color: var(--sap); }
+.limp { color: #cfc2dd; }
+.plasmolyzed { color: #a587ff; }
+.broken { color: #ff8272; }
+.bath { color: var(--brine); }
+.wall { color: #e9dcc3; }
+
+.cell, .census { padding-top: 14px; border-top: 1px solid #382b45; font-variant-numeric: tabular-nums; }
+.cell header { display: flex; align-items: baseline; justify-content: space-between; }
+.cell h2 { margin: 0; font-size: 18px; font-weight: 500; color: #ffce27; }
+.condition::before { content: ""; display: inline-block; width: 8px; height: 8px; margin-right: 6px; border-radius: 50%; background: currentColor; }
+.verdict { min-height: 2lh; }
+
+.chart { position: relative; }
+.chart svg { display: block; width: 100%; height: clamp(56px, 11dvh, 130px); border-radius: 6px; background: #17111d; }
+.chart svg * { vector-effect: non-scaling-stroke; }
+.chart polygon { fill: var(--sap); opacity: 0.2; }
+.chart polyline { fill: none; stroke: var(--sap); stroke-width: 2; }
+.chart line { stroke: #7d6e8c; stroke-dasharray: 3 4; }
+.chart p { position: absolute; bottom: 3px; left: 8px; font-size: 13px; }
+
+.balance { display: grid; gap: 3px; font-size: 12px; }
+.balance p { display: flex; gap: 8px; white-space: nowrap; }
+.balance small { margin-left: auto; font-size: inherit; }
+.bar { display: flex; height: 9px; overflow: hidden; border-radius: 3px; background: #17111d; }
+.bar i { background: currentColor; transition: width 0.2s linear, flex-grow 0.2s linear; }
+.census ul { display: grid; grid-template-columns: 1fr 1fr; margin: 0; padding: 0; list-style: none; font-size: 13px; }
+.census li { margin: 0; }
 
 @media (max-aspect-ratio: 1) {
   main { height: 100dvh; grid-template: min(92vw, 60dvh) minmax(0, 1fr) / minmax(0, 1fr); }

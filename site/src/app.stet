@@ -2,6 +2,7 @@
 import widgets/shortcuts
 import widgets/tooltips
 import ./page/bench
+import ./page/gauges { CellGauge, Census }
 import ./page/stage { Stage }
 import ./page/tray { Tray }
 
@@ -16,6 +17,8 @@ view Page() {
     <aside>
       <h1>"Onion Skin and Salt"</h1>
       <Tray/>
+      if bench.reading is some(reading) { <CellGauge reading={reading} history={bench.history}/> }
+      <Census tallies={bench.census}/>
       <footer>
         <button class="small" on.click={bench.toggle_pause()}>
           if bench.is_paused { "Resume" } else { "Pause" }

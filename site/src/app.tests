@@ -65,6 +65,22 @@ fn is_aqua(color: TestColor) -> Bool { color.g > color.r + 15 and color.b > colo
 
 fn is_orange(color: TestColor) -> Bool { color.r > color.g and color.g > color.b + 15 }
 
+fn is_dart(color: TestColor) -> Bool { color.b > color.r + 100 and color.b > color.g + 60 }
+
+fn is_grain(color: TestColor) -> Bool { is_aqua(color) and color.g < 195 }
+
+// Searches a few squares round a place, for something that's small and moving.
+fn shows_near(tab: BrowserTab, place: Vec2, is_wanted: fn(TestColor) -> Bool) -> Bool {
+  (x, y) = pixel_of(tab, place)
+  for down in -10..10 {
+    for across in -16..16 {
+      if is_wanted(tab.color_at(css("canvas"), x + F64(across), y + F64(down))) { return true }
+    }
+  }
+
+  false
+}
+
 test "a cell pulls away from its wall in brine, and deepens in color" {
   set_time_limit(4m)
   tab = open_microscope()
@@ -72,13 +88,26 @@ test "a cell pulls away from its wall in brine, and deepens in color" {
   look(tab)
   plump = color_of(tab, cell.center)
   expect is_purple(plump) and is_purple(color_of(tab, far_end(cell)))
-  expect not is_purple(color_of(tab, cell.corners[0]))
+  expect color_of(tab, cell.corners[0]).b < 140 and is_orange(color_of(tab, cell.corners[0]))
+  expect tab.texts(css(".census li"))
+    == ["{skin.peel(1).size} turgid", "0 limp", "0 plasmolyzed", "0 broken"]
+  expect tab.texts(css(".balance span")) == ["Sap 345 mOsm", "Bath 0 mOsm", "Wall 8.4 bar"]
+  expect tab.texts(css(".chart p")) == ["108% full, at 20 °C"]
 
   hold(tab, vec2(4, 52), 6s)
   look(tab)
   expect not is_purple(color_of(tab, far_end(cell)))
   expect color_of(tab, cell.center).g < plump.g - 20
   expect is_aqua(color_of(tab, vec2(3, 40))) and not is_aqua(color_of(tab, vec2(140, 10)))
+
+  expect tab.texts(css(".cell .condition")) == ["Plasmolyzed"]
+  expect tab.is_visible("Water is leaving, toward the stronger solution.")
+
+  expect shows_near(tab, cell.center + vec2(0, 2.5), is_dart)
+  expect shows_near(tab, vec2(6, 62), is_grain)
+
+  bulb = color_of(tab, vec2(11.8, 37))
+  expect bulb.r > 150 and bulb.g < 100 and bulb.b < 100
 }
 
 test "the needle drains a cell, and the flame glows, each where it's held" {
@@ -88,16 +117,23 @@ test "the needle drains a cell, and the flame glows, each where it's held" {
   tab.click("Needle")
   hold(tab, far_end(cell), 100ms)
   pass_time(tab, 4s)
+  expect tab.is_visible("A needle tore its membrane, which can't hold the sap in.")
+  expect tab.is_visible("1 broken")
   tab.click("Flame")
   hold(tab, open_water, 2s)
   look(tab)
-  expect is_orange(color_of(tab, open_water)) and not is_orange(color_of(tab, vec2(10, 100)))
+  expect color_of(tab, open_water) == TestColor { r: 255, g: 255, b: 231, a: 255 }
+  expect is_orange(color_of(tab, open_water + vec2(3, 0)))
+    and not is_orange(color_of(tab, vec2(10, 100)))
 
   // The sap has gone from one end of the cell, and has stained the water at the other.
-  (drained, stained) =
-    (color_of(tab, cell.center.mix(far_end(cell), -0.9)), color_of(tab, far_end(cell)))
+  drained = color_of(tab, cell.center.mix(far_end(cell), -0.9))
+  stained = color_of(tab, cell.center.mix(far_end(cell), 0.85))
   expect drained.g > 160
   expect stained.r > stained.b and stained.b > stained.g + 20
+
+  wound = color_of(tab, far_end(cell))
+  expect (wound.r, wound.b) == (129, 129)
 }
 
 test "sugar tints the water amber, and rinsing clears it" {

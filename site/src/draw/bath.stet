@@ -12,7 +12,8 @@ import ./lens { Lens }
 
 const salt_absorbs = rgb(1.15, 0.24, 0.06)
 const sugar_absorbs = rgb(0.0, 0.36, 1.5)
-const pigment_absorbs = rgb(0.1, 2.4, 0.95)
+const pigment_absorbs = rgb(0.2, 2.6, 0.7)
+const fuchsia = rgb(0.8, 0.05, 0.38)
 const embers = rgb(1.0, 0.3, 0.02)
 
 // A pixel for each square: its salt and sugar in moles a liter, its pigment as a part of what a
@@ -65,13 +66,14 @@ pub fn Sample.refraction(self, place: Vec2, lens: Lens) -> Vec2 {
   @slope * 3.0 + shimmer * (@warmth * 0.08)
 }
 
+// This is 1 for the color of open water, and 0 for that of sap.
+pub fn clearness(color: Rgb) -> F32 { smoothstep(0.35, 0.8, color.g) }
+
 pub fn Sample.tint(self, behind: Rgb) -> Rgb {
   // The false colors are kept off the sap, whose own color is what matters.
-  clearness = smoothstep(0.3, 0.8, behind.g) * 0.92 + 0.08
-  solutes = (salt_absorbs * @salt + sugar_absorbs * @sugar) * clearness
+  solutes = (salt_absorbs * @salt + sugar_absorbs * @sugar) * max(clearness(behind), 0.08)
   stain = @pigment / (@pigment + 0.16)
   light = behind * (solutes * -1.0 - pigment_absorbs * stain).map(exp)
   relief = 1.0 + shading.clamp(@slope.dot(vec2(0.9, 1.4)), -0.15, 0.15)
-  light.mix(rgb(0.85, 0.05, 0.3), stain * 0.45).mix(embers, smoothstep(0, 1.8, @warmth) * 0.7)
-    * relief
+  light.mix(fuchsia, stain * 0.3).mix(embers, smoothstep(0, 1.8, @warmth) * 0.7) * relief
 }

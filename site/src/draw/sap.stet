@@ -59,7 +59,29 @@ fn nearest_on_membrane(beads: Grid<Vec2>, id: u8, place: Vec2) -> Nearest {
   before = beads.at((Int(nearest) + bead_count - 1) % bead_count, id)
   after = beads.at((Int(nearest) + 1) % bead_count, id)
   found = nearest_on_curve(before, beads.at(nearest, id), after, place)
-  Nearest { ..found, along: found.along + F32(nearest) }
+
+  // Beyond a sharp point the curve can mistake outside for inside, so it's only trusted close by.
+  is_mistaken = found.depth > 0.15 and not is_enclosed(beads, id, place)
+  Nearest {
+    ..found,
+    depth: if is_mistaken { -found.depth } else { found.depth },
+    along: found.along + F32(nearest),
+  }
+}
+
+// A ray from inside a ring crosses it an odd number of times.
+fn is_enclosed(beads: Grid<Vec2>, id: u8, place: Vec2) -> Bool {
+  var is_odd = false, from = beads.at(bead_count - 1, id) - place
+  for k in 0..bead_count {
+    to = beads.at(k, id) - place
+    if (from.y > 0.0) != (to.y > 0.0) and (from.cross(to) > 0.0) == (to.y > 0.0) {
+      is_odd = not is_odd
+    }
+
+    from = to
+  }
+
+  is_odd
 }
 
 // Near each bead, the membrane is a parabola that joins the middles of the bead's two sides.

@@ -9,7 +9,7 @@ import ../sim/tissue { Site }
 import ./lens { Lens, lamp }
 
 const cellulose = rgb(0.86, 0.62, 0.7)
-const seam = rgb(0.2, 0.11, 0.2)
+const seam = rgb(0.12, 0.04, 0.13)
 
 data Room { id: u8, quad: Quad }
 

@@ -9,11 +9,20 @@ import ../sim/grid
 import ../sim/hand { Hand, Tool }
 import ../sim/world { World, steps_per_second }
 import ./eyepiece { Eyepiece }
+import ./notebook { Notebook }
+import ./readings { Reading, Tally }
+
+const steps_between_readings = 6
 
 pub var has_gpu: Bool? = none
 pub var student = Hand()
 pub var viewer = Eyepiece {}
 pub var is_paused = false
+pub var census: List<Tally> = []
+pub var reading: Reading? = none
+
+// How full the watched cell has been, oldest first.
+pub var history: List<Int> = []
 var screen: HTMLCanvasElement? = none
 var slide_number = 1
 
@@ -66,7 +75,8 @@ task find_gpu {
 task play {
   restart on @slide_number
 
-  var world = World(@slide_number)
+  var world = World(@slide_number), notes = Notebook(world)
+  take_readings(world, notes)
   var last_frame = await Window.next_frame(), steps_due = 0.25
   loop {
     now = await Window.next_frame()
@@ -80,21 +90,32 @@ task play {
     }
 
     while steps_due >= 1.0 {
-      step(edit world)
+      step(edit world, edit notes)
       steps_due -= 1.0
     }
 
-    show(canvas, world)
+    if @student.place is some(place) and notes.watch(world, place) { take_readings(world, notes) }
+    show(canvas, world, notes.watched)
   }
 }
 
-fn step(edit world: World) {
+fn step(edit world: World, edit notes: Notebook) {
   @student.step(edit world)
   world.step()
+  if world.steps % steps_between_readings == 0 {
+    notes.record(world)
+    take_readings(world, notes)
+  }
 }
 
-fn show(canvas: HTMLCanvasElement, world: World) {
+fn take_readings(world: World, notes: Notebook) {
+  @census = readings.census(world.slide.cells)
+  @reading = Reading(world, notes.watched)
+  @history = notes.history()
+}
+
+fn show(canvas: HTMLCanvasElement, world: World, watched: Int) {
   graphics.resize_to_display(canvas)
   (@viewer.width, @viewer.height) = (F64(canvas.client_width), F64(canvas.client_height))
-  scene.draw(canvas, world, @viewer.camera())
+  scene.draw(canvas, world, @student, watched, @viewer.camera())
 }

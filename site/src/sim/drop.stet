@@ -27,9 +27,11 @@ fn Solution.measure(self, water: Size) -> Mix {
 
 pub data Drop { place: Vec2, solution: Solution, age: Int = 0 }
 
+pub fn Drop.is_pouring(self) -> Bool { @age <= pouring_steps }
+
 pub fn Drop.step(edit self, edit slide: Slide) {
   @age += 1
-  if @age > pouring_steps { return }
+  if not @is_pouring() { return }
   for spot in grid.patch(@place, radius) {
     water = (spot.weight * 0.34 * F64(grid.depth)).to_int_clamped(0, grid.depth)
     slide.drip(spot.square, @solution.measure(water))

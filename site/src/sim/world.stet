@@ -7,6 +7,7 @@ import ./drop { Drop, Solution }
 import ./grid
 import ./paper { Paper }
 import ./skin
+import ./specks { Speck }
 import ./tissue { Site }
 import ./warmth { Warmth }
 
@@ -18,6 +19,7 @@ pub type World {
   pub readonly drops: List<Drop> = [],
   pub readonly paper: Paper,
   pub readonly warmth: Warmth,
+  pub readonly specks: List<Speck>,
   pub readonly steps: Int = 0,
   current: Current,
 }
@@ -30,7 +32,14 @@ pub fn World.new(number: Int) -> World {
     sites.push(Site(edit slide, chamber, (number * 100 + k) * 100))
   }
 
-  World { slide, sites, paper: Paper(), warmth: Warmth(), current: Current() }
+  World {
+    slide,
+    sites,
+    paper: Paper(),
+    warmth: Warmth(),
+    specks: specks.scatter(),
+    current: Current(),
+  }
 }
 
 pub fn World.seconds(self) -> F64 { F64(@steps) / F64(steps_per_second) }
@@ -38,6 +47,10 @@ pub fn World.seconds(self) -> F64 { F64(@steps) / F64(steps_per_second) }
 // The id of the cell whose wall is round a place.
 pub fn World.cell_at(self, place: Vec2) -> Int? {
   @sites.find_where(site => site.chamber.has(place))
+}
+
+pub fn World.cell_nearest(self, place: Vec2) -> Int {
+  @sites.min_by(site => (site.chamber.center - place).length())?.id else panic("there's no skin")
 }
 
 // A drop that falls beside the coverslip runs in at the nearest edge.
@@ -59,6 +72,7 @@ pub fn World.step(edit self) {
   for edit drop in @drops { drop.step(edit @slide) }
   @drops.retain(drop => drop.progress() < 1.0)
   @current.step(edit @slide, @seconds())
+  specks.drift(edit @specks, @current, @drops, @steps)
   @paper.step(edit @slide)
   @warmth.step()
   for edit site in @sites {

@@ -118,3 +118,16 @@ test "the books balance, and the film settles, after everything is done at once"
   expect found == world.slide.supplied
   expect world.slide.squares.all(liquid => grid.depth / 2 < liquid.water < grid.depth * 3 / 2)
 }
+
+test "the specks ride from the pipette toward the paper" {
+  var world = World(1)
+  world.irrigate(water, 3)
+  before = world.specks
+  world.step()
+  var rightward = 0
+  for k, speck in world.specks {
+    if speck.place.x > before[k].place.x { rightward += 1 }
+  }
+
+  expect rightward > before.size * 8 / 10
+}

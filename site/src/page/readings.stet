@@ -1,0 +1,95 @@
+// What the panel says about the slide and its cells.
+import ../rules/cell { Cell }
+import ../rules/mix { Mix }
+import ../sim/drop { water_millimolar }
+import ../sim/world { World }
+
+// At room temperature, a thousand milliosmoles of dissolved particles pull with this many bars.
+const bars_per_osmole = 24.4
+
+// A cell is called balanced when its pull is off by no more than this many milliosmoles.
+const balance_slack = 4
+
+pub table Condition | label: Str {
+  turgid            | "Turgid"
+  limp              | "Limp"
+  plasmolyzed       | "Plasmolyzed"
+  broken            | "Broken"
+}
+
+fn condition_of(cell: Cell) -> Condition {
+  if cell.membrane != :whole { return :broken }
+  if cell.pressure() > 0 {
+    :turgid
+  } else if percent_full(cell) >= 90 {
+    :limp
+  } else {
+    :plasmolyzed
+  }
+}
+
+pub fn percent_full(cell: Cell) -> Int { cell.sap.water * 100 / cell.capacity }
+
+pub data Tally { key condition: Condition, count: Int }
+
+pub fn census(cells: [Cell]) -> List<Tally> {
+  Condition.all.map(condition => Tally {
+    condition,
+    count: cells.count(cell => condition_of(cell) == condition),
+  })
+}
+
+// `inside`, `outside` and `pressure` are in milliosmoles a liter, so that they can be compared.
+pub data Reading {
+  number: Int,
+  condition: Condition,
+  percent_full: Int,
+  inside: Int,
+  outside: Int,
+  pressure: Int,
+  celsius: Int,
+  verdict: Text,
+}
+
+pub fn Reading.new(world: World, id: Int) -> Reading {
+  (cell, squares) = (world.slide.cells[id], world.sites[id].chamber.squares)
+  var bath = Mix {}
+  for square in squares { bath.add(world.slide.squares[square]) }
+  Reading {
+    number: id + 1,
+    condition: condition_of(cell),
+    percent_full: percent_full(cell),
+    inside: milliosmoles(cell.sap.strength()),
+    outside: milliosmoles(bath.strength()),
+    pressure: milliosmoles(cell.pressure()),
+    celsius: world.warmth.hottest(squares),
+    verdict: verdict(cell, bath),
+  }
+}
+
+pub fn Reading.bars(self) -> F64 { F64(@pressure) * bars_per_osmole / 1000.0 }
+
+fn milliosmoles(strength: Int) -> Int { strength * water_millimolar / mix.million }
+
+fn verdict(cell: Cell, bath: Mix) -> Text {
+  if cell.membrane == :pricked {
+    return "A needle tore its membrane, which can't hold the sap in."
+  }
+
+  if cell.membrane == :scalded {
+    return "Heat ruined its membrane, which can't hold the sap in."
+  }
+
+  pull = milliosmoles(cell.suction(bath))
+  if pull > balance_slack {
+    "Water is entering, toward the stronger sap."
+  } else if pull < -balance_slack and bath.strength() > cell.sap.strength() {
+    "Water is leaving, toward the stronger solution."
+  } else if pull < -balance_slack {
+    "The stretched wall is squeezing water out."
+  } else if cell.pressure() > 0 {
+    "In balance: the wall's pressure holds more water back."
+  } else {
+    "In balance: the sap is as strong as the solution."
+  }
+}

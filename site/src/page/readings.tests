@@ -1,0 +1,25 @@
+fn salted(per_million: Size) -> Mix {
+  Mix { water: 1_000_000_000_000, salt: per_million * 1_000_000 }
+}
+
+// The cell has 6,048 units of sugar, so it just fills its wall when there's half as much salt.
+fn cell_settled_in(per_million: Size) -> Cell {
+  var cell = Cell(1_000_000, 80_000, 500), bath = salted(per_million)
+  for _ in 0..2000 { cell.soak(edit bath) }
+  cell
+}
+
+test "the census sorts cells by how full they are" {
+  var cells = [0, 2900, 3100, 3500, 5000, 9000, 0].map(salt => cell_settled_in(salt))
+  cells[6].prick()
+  expect census(cells).map(tally => tally.count) == [2, 1, 3, 1]
+}
+
+test "the verdict says which way water is going, and why" {
+  (plump, shrunken) = (cell_settled_in(0), cell_settled_in(6000))
+  expect verdict(plump, salted(0)).starts_with("In balance: the wall")
+  expect verdict(plump, salted(1000)).starts_with("The stretched wall")
+  expect verdict(plump, salted(6000)).starts_with("Water is leaving")
+  expect verdict(shrunken, salted(6000)).starts_with("In balance: the sap")
+  expect verdict(shrunken, salted(0)).starts_with("Water is entering")
+}
