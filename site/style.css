@@ -70,6 +70,8 @@ main button:hover { background: #403050; }
 .census ul { display: grid; grid-template-columns: 1fr 1fr; margin: 0; padding: 0; list-style: none; font-size: 13px; }
 .census li { margin: 0; }
 
+.ledger { width: min(860px, 94vw); max-width: none; background: #201828; }
+
 @media (max-aspect-ratio: 1) {
   main { height: 100dvh; grid-template: min(92vw, 60dvh) minmax(0, 1fr) / minmax(0, 1fr); }
   .tools { grid-template-columns: repeat(6, 1fr); }

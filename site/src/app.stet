@@ -3,11 +3,13 @@ import widgets/shortcuts
 import widgets/tooltips
 import ./page/bench
 import ./page/gauges { CellGauge, Census }
+import ./page/ledger { Ledger }
 import ./page/stage { Stage }
 import ./page/tray { Tray }
 
 view Page() {
   var listener = shortcuts.Listener()
+  var shows_ledger = false
 
   <main
     class="dark"
@@ -24,8 +26,12 @@ view Page() {
           if bench.is_paused { "Resume" } else { "Pause" }
         </button>
         <button class="small" on.click={bench.mount_fresh_slide()}>"Fresh slide"</button>
+        <button class="small" on.click={@shows_ledger = true}>"Ledger"</button>
       </footer>
     </aside>
+    if @shows_ledger {
+      <Ledger rows={bench.accounts} on.close={@shows_ledger = false}/>
+    }
     <tooltips.Tooltips/>
   </main>
 }

@@ -185,3 +185,18 @@ test "the number keys choose tools, and only solutions have a strength" {
 test "a browser with no GPU is told so" {
   expect open_tab("/").is_visible("This page needs WebGPU.")
 }
+
+test "the ledger accounts for a drop that's let fall by the keyboard" {
+  set_time_limit(4m)
+  tab = open_microscope()
+  tab.press_in(css("canvas"), "left")
+  tab.press("space")
+  pass_time(tab, 1s)
+  tab.click("Ledger")
+  expect tab.texts(css("tbody tr")) == [
+    "Water 186,358,128,160 33,595,634,139 152,378,011,720 384,482,301 0",
+    "Salt 31,175,560 0 31,175,560 0 0",
+    "Sugar 186,409,750 186,409,750 0 0 0",
+    "Pigment 10,505,920,000 10,505,920,000 0 0 0",
+  ]
+}

@@ -9,6 +9,7 @@ import ../sim/grid
 import ../sim/hand { Hand, Tool }
 import ../sim/world { World, steps_per_second }
 import ./eyepiece { Eyepiece }
+import ./ledger { Account }
 import ./notebook { Notebook }
 import ./readings { Reading, Tally }
 
@@ -19,6 +20,7 @@ pub var student = Hand()
 pub var viewer = Eyepiece {}
 pub var is_paused = false
 pub var census: List<Tally> = []
+pub var accounts: List<Account> = []
 pub var reading: Reading? = none
 
 // How full the watched cell has been, oldest first.
@@ -110,6 +112,7 @@ fn step(edit world: World, edit notes: Notebook) {
 
 fn take_readings(world: World, notes: Notebook) {
   @census = readings.census(world.slide.cells)
+  @accounts = ledger.accounts(world.slide)
   @reading = Reading(world, notes.watched)
   @history = notes.history()
 }
