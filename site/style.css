@@ -16,6 +16,11 @@ main { display: grid; grid-template: 100dvh / minmax(0, 1fr) 320px; }
 
 .stage { position: relative; min-height: 0; }
 .stage .alert { position: absolute; inset: 40% 20% auto; }
+.caption {
+  position: absolute; inset: 10px 10px auto; width: fit-content; margin: auto; padding: 7px 20px;
+  border-radius: 12px; background: #17111de6; text-align: center; pointer-events: none;
+}
+.caption span { display: block; font: clamp(13px, 1.4vw, 19px) / 1.3 var(--font-heading); }
 canvas { display: block; width: 100%; height: 100%; touch-action: none; cursor: crosshair; outline-offset: -3px; }
 canvas.looking { cursor: grab; }
 
@@ -23,7 +28,8 @@ aside { display: flex; flex-direction: column; gap: 14px; padding: 18px; overflo
 aside h1 { margin: 0; font-size: 24px; font-weight: 500; color: #f3d9ee; }
 aside p { margin: 0; }
 aside section { display: grid; gap: 8px; }
-aside footer { display: grid; grid-template-columns: 1fr 1fr; gap: 6px; margin-top: auto; }
+aside footer { display: flex; gap: 6px; margin-top: auto; }
+aside footer button { flex: auto; padding-inline: 0; }
 
 main button { background: #31253d; }
 main button:hover { background: #403050; }

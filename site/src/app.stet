@@ -27,6 +27,7 @@ view Page() {
         </button>
         <button class="small" on.click={bench.mount_fresh_slide()}>"Fresh slide"</button>
         <button class="small" on.click={@shows_ledger = true}>"Ledger"</button>
+        <button class="small" on.click={bench.start_lesson()}>"Show me"</button>
       </footer>
     </aside>
     if @shows_ledger {

@@ -200,3 +200,22 @@ test "the ledger accounts for a drop that's let fall by the keyboard" {
     "Pigment 10,505,920,000 10,505,920,000 0 0 0",
   ]
 }
+
+test "the lesson drips by itself, waits while it's paused, and stops when the student takes over" {
+  set_time_limit(4m)
+  tab = open_microscope()
+  first_caption = "Brine runs in at one edge, and the paper draws it across the onion skin."
+  pass_time(tab, 4s)
+  expect tab.is_visible(first_caption)
+  expect tab.is_visible("Water is leaving, toward the stronger solution.")
+
+  tab.click("Pause")
+  paused = tab.texts(css(".balance span"))
+  pass_time(tab, 1s)
+  expect tab.texts(css(".balance span")) == paused
+
+  tab.click("Look")
+  expect not tab.is_visible(first_caption)
+  tab.click("Show me")
+  expect tab.is_visible(first_caption) and tab.is_visible("Bath 0 mOsm")
+}

@@ -10,6 +10,7 @@ import ../sim/hand { Hand, Tool }
 import ../sim/world { World, steps_per_second }
 import ./eyepiece { Eyepiece }
 import ./ledger { Account }
+import ./lesson { Lesson }
 import ./notebook { Notebook }
 import ./readings { Reading, Tally }
 
@@ -27,31 +28,58 @@ pub var reading: Reading? = none
 pub var history: List<Int> = []
 var screen: HTMLCanvasElement? = none
 var slide_number = 1
+var teacher: Lesson? = Lesson()
+
+// The hand that's on the slide.
+pub live active: Hand = @teacher?.hand else @student
+pub live caption: Text? = @teacher?.scene()?.caption
 
 // ## Controls
 
 pub fn attach(canvas: HTMLCanvasElement) { @screen = canvas }
 
+pub fn start_lesson() {
+  mount_fresh_slide()
+  (@teacher, @student, @is_paused) = (Lesson(), Hand(), false)
+}
+
+// The student is handed whichever tool the lesson was using, since that's the one that's lit.
+fn take_over() {
+  if @teacher.take() is some(ended) { @student.tool = ended.hand.tool }
+}
+
 pub fn pick_up(tool: Tool) {
+  take_over()
   @student.lift()
   @student.tool = tool
 }
 
-pub fn set_strength(millimolar: Size) { @student.millimolar = millimolar }
+pub fn set_strength(millimolar: Size) {
+  take_over()
+  @student.millimolar = millimolar
+}
 
 pub fn toggle_pause() { @is_paused = not @is_paused }
 
-pub fn mount_fresh_slide() { @slide_number += 1 }
+pub fn mount_fresh_slide() {
+  @slide_number += 1
+  if @teacher is not none { @teacher = Lesson() }
+}
 
-pub fn move_view(motion: Motion) { @viewer.follow(motion) }
+pub fn move_view(motion: Motion) {
+  take_over()
+  @viewer.follow(motion)
+}
 
 pub fn point_at(x: F64, y: F64) { @student.place = @viewer.place_at(x, y) }
 
 pub fn nudge(by: Vec2) {
+  take_over()
   @student.place = ((@student.place else grid.middle) + by).max(Vec2.zero()).min(grid.size)
 }
 
 pub fn press() {
+  take_over()
   if @student.tool != :look { @is_paused = false }
   @student.press()
 }
@@ -102,12 +130,27 @@ task play {
 }
 
 fn step(edit world: World, edit notes: Notebook) {
+  teach(edit world, edit notes)
   @student.step(edit world)
   world.step()
   if world.steps % steps_between_readings == 0 {
     notes.record(world)
     take_readings(world, notes)
   }
+}
+
+fn teach(edit world: World, edit notes: Notebook) {
+  var teaching = @teacher else return
+  teaching.step(edit world)
+  @teacher = teaching
+  playing = teaching.scene() else return mount_fresh_slide()
+
+  if playing.tool.liquid is none and teaching.hand.steps_held == 1 {
+    _ = notes.watch(world, playing.place)
+  }
+
+  (subject, scale) = if playing.is_close_up { (lesson.close_up, 2.6) } else { (grid.middle, 1.0) }
+  @viewer.glide_toward(subject, scale)
 }
 
 fn take_readings(world: World, notes: Notebook) {
@@ -120,5 +163,5 @@ fn take_readings(world: World, notes: Notebook) {
 fn show(canvas: HTMLCanvasElement, world: World, watched: Int) {
   graphics.resize_to_display(canvas)
   (@viewer.width, @viewer.height) = (F64(canvas.client_width), F64(canvas.client_height))
-  scene.draw(canvas, world, @student, watched, @viewer.camera())
+  scene.draw(canvas, world, @active, watched, @viewer.camera())
 }

@@ -35,3 +35,13 @@ pub fn Eyepiece.follow(edit self, motion: Motion) {
   (across, down) = @extents()
   @zoom.follow(motion, across, down, most_zoom)
 }
+
+// Goes a small part of the way to a view of a place.
+pub fn Eyepiece.glide_toward(edit self, place: Vec2, scale: F64) {
+  goal = ((place + margin) / picture).to_f64()
+  @zoom = Zoom(eased(@zoom.scale, scale), eased(@zoom.x, goal.x), eased(@zoom.y, goal.y))
+}
+
+fn eased(from: F64, to: F64) -> F64 {
+  if (to - from).abs() < 0.001 { to } else { from + (to - from) * 0.05 }
+}

@@ -30,7 +30,13 @@ pub view Stage() {
       can_zoom_out={bench.viewer.zoom.scale > 1.0}
       on.zoom={zoom_by(value)}
     />
-    if bench.has_gpu == false { <p class="alert" role="alert">"This page needs WebGPU."</p> }
+    if bench.has_gpu == false {
+      <p class="alert" role="alert">"This page needs WebGPU."</p>
+    } else if bench.caption is some(caption) {
+      <p class="caption">
+        <span role="status">{caption}</span><small>"Touch the slide to take over."</small>
+      </p>
+    }
   </div>
 }
 

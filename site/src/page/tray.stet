@@ -27,7 +27,7 @@ pub fn commands() -> List<shortcuts.Command<Tool>> {
 }
 
 pub view Tray() {
-  live held = bench.student.tool
+  live held = bench.active.tool
 
   <section class="tray" aria-label="Tools">
     <div class="tools">

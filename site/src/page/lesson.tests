@@ -1,0 +1,32 @@
+import ./readings { Condition }
+
+fn Lesson.play_until(edit self, edit world: World, scenes_done: Int) {
+  while @scenes_done < scenes_done {
+    @step(edit world)
+    world.step()
+  }
+}
+
+fn count(world: World, condition: Condition) -> Int {
+  readings.census(world.slide.cells)[Int(condition)].count
+}
+
+test "the lesson shows what its captions say" {
+  set_time_limit(3m)
+  var lesson = Lesson(), world = World(1)
+  lesson.play_until(edit world, 2)
+  expect count(world, :plasmolyzed) > world.sites.size / 2
+
+  lesson.play_until(edit world, 4)
+  expect count(world, :turgid) == world.sites.size
+
+  lesson.play_until(edit world, 5)
+  expect count(world, :plasmolyzed) > 5 and count(world, :broken) == 0
+
+  lesson.play_until(edit world, 6)
+  expect count(world, :broken) == 1
+
+  lesson.play_until(edit world, 8)
+  expect count(world, :broken) > 1 and world.slide.blotted.pigment > world.slide.in_bath().pigment
+  expect lesson.scene() is none
+}
