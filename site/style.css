@@ -60,13 +60,12 @@ main button:hover { background: #403050; }
 .condition::before { content: ""; display: inline-block; width: 8px; height: 8px; margin-right: 6px; border-radius: 50%; background: currentColor; }
 .verdict { min-height: 2lh; }
 
-.chart { position: relative; }
 .chart svg { display: block; width: 100%; height: clamp(56px, 11dvh, 130px); border-radius: 6px; background: #17111d; }
 .chart svg * { vector-effect: non-scaling-stroke; }
 .chart polygon { fill: var(--sap); opacity: 0.2; }
 .chart polyline { fill: none; stroke: var(--sap); stroke-width: 2; }
 .chart line { stroke: #7d6e8c; stroke-dasharray: 3 4; }
-.chart p { position: absolute; bottom: 3px; left: 8px; font-size: 13px; }
+.chart p { margin-top: 3px; text-align: right; font-size: 13px; }
 
 .balance { display: grid; gap: 3px; font-size: 12px; }
 .balance p { display: flex; gap: 8px; white-space: nowrap; }
@@ -76,9 +75,10 @@ main button:hover { background: #403050; }
 .census ul { display: grid; grid-template-columns: 1fr 1fr; margin: 0; padding: 0; list-style: none; font-size: 13px; }
 .census li { margin: 0; }
 
-.ledger { width: min(860px, 94vw); max-width: none; background: #201828; }
+.ledger { --card: #201828; --background: #201828; --popover: #201828; width: min(860px, 94vw); max-width: none; background: #201828; }
 
 @media (max-aspect-ratio: 1) {
   main { height: 100dvh; grid-template: min(92vw, 60dvh) minmax(0, 1fr) / minmax(0, 1fr); }
   .tools { grid-template-columns: repeat(6, 1fr); }
+  .caption { inset: 0 0 auto; padding: 2px 8px; }
 }

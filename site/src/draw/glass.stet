@@ -44,7 +44,7 @@ pub fn Strip.lay_over(self, behind: Rgb, place: Vec2, lens: Lens) -> Rgb {
   depth = min(along + tear - 0.8, across + tear * 0.15)
   fibers = noise(place * vec2(0.7, 4)) + noise(place.rotate(vec2(0.6, 0.8)) * vec2(3.5, 0.6))
   soaked = smoothstep(0, 4, @dampness * 16.0 - along + tear * 2.0 - 3.0)
-  wet = rgb(0.5, 0.5, 0.52).mix(rgb(0.55, 0.07, 0.28), @stain)
+  wet = rgb(0.62, 0.68, 0.76).mix(rgb(0.66, 0.08, 0.34), @stain)
   color = rgb(0.84, 0.8, 0.7).mix(wet, soaked) * (0.84 + fibers * 0.16)
 
   shadowed = behind * (1.0 - smoothstep(-1.8, 0.3, depth) * 0.4)

@@ -8,7 +8,7 @@ import ../sim/skin { Chamber }
 import ../sim/tissue { Site }
 import ./lens { Lens, lamp }
 
-const cellulose = rgb(0.86, 0.62, 0.7)
+const cellulose = rgb(0.86, 0.58, 0.72)
 const seam = rgb(0.12, 0.04, 0.13)
 
 data Room { id: u8, quad: Quad }

@@ -18,28 +18,28 @@ pub data Scene {
 }
 
 const left_edge = vec2(4, 52)
-pub const close_up = vec2(28, 52)
+pub const close_up = vec2(32, 52)
 
 const scenes: List<Scene> = [
   Scene {
     tool: :brine,
     place: left_edge,
-    working: 11,
+    working: 4,
     watching: 0,
     caption: "Brine runs in at one edge, and the paper draws it across the onion skin.",
   },
   Scene {
     tool: :brine,
     place: left_edge,
-    working: 5,
-    watching: 5,
+    working: 9,
+    watching: 1,
     is_close_up: true,
     caption: "Water (blue) leaves for the brine. The sap pulls away from the wall, and its purple deepens.",
   },
   Scene {
     tool: :water,
     place: left_edge,
-    working: 17,
+    working: 13,
     watching: 0,
     is_close_up: true,
     caption: "Now rinse. Once the sap is stronger than the bath, water goes back in.",
@@ -47,7 +47,7 @@ const scenes: List<Scene> = [
   Scene {
     tool: :water,
     place: left_edge,
-    working: 24,
+    working: 26,
     watching: 1,
     caption: "Each cell swells until its wall pushes back as hard as its sap pulls.",
   },

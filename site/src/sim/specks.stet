@@ -35,7 +35,10 @@ fn birthplace(luck: Vec2, drops: [Drop]) -> Vec2 {
   vec2(fract(luck.x * 2.0), luck.y) * grid.size
 }
 
-// A speck fades in and out.
-pub fn Speck.presence(self) -> F32 { min(F32(min(@age, lifetime - @age)) / 20.0, 1.0) }
+// A speck fades in and out, and isn't seen at the edges, where it goes under the paper.
+pub fn Speck.presence(self) -> F32 {
+  from_edge = min(@place.x, grid.size.x - @place.x)
+  min(F32(min(@age, lifetime - @age)) / 20.0, 1.0) * shading.smoothstep(3, 5, from_edge)
+}
 
 fn random_pair(seed: Int) -> Vec2 { vec2(random(seed * 2), random(seed * 2 + 1)) }
