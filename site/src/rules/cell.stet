@@ -60,7 +60,7 @@ fn Cell.can_gain(self, bath: Mix, gain: Int) -> Bool {
 // Lets some water cross a whole membrane, between the sap and one square of the bath.
 pub fn Cell.soak(edit self, edit bath: Mix) {
   spec water_before = old @sap.water
-  spec pull_before = net_pull(old self, old bath)
+  spec pull_before = net_pull(old self, old bath, 0)
   spec is_working = old @membrane == :whole and old bath.water > 0
 
   // Only water crosses, and none is lost on the way.
@@ -69,15 +69,21 @@ pub fn Cell.soak(edit self, edit bath: Mix) {
   claim @membrane == old @membrane and @first_pigment == old @first_pigment
 
   // Water goes the way that it's pulled, and never past the point of balance.
-  claim if @sap.water > water_before { pull_before > 0 and net_pull(self, bath) >= 0 }
-  claim if @sap.water < water_before { pull_before < 0 and net_pull(self, bath) <= 0 }
+  claim if @sap.water > water_before { pull_before > 0 and net_pull(self, bath, 0) >= 0 }
+  claim if @sap.water < water_before { pull_before < 0 and net_pull(self, bath, 0) <= 0 }
 
   // It doesn't stop until one more unit would be too many.
-  claim if is_working and pull_before > 0 and (old self).can_gain(old bath, 1) {
+  claim if is_working
+      and pull_before > 0
+      and old bath.water > 1
+      and net_pull(old self, old bath, 1) >= 0 {
     @sap.water > water_before
   }
 
-  claim if is_working and pull_before < 0 and (old self).can_gain(old bath, -1) {
+  claim if is_working
+      and pull_before < 0
+      and water_before > 1
+      and net_pull(old self, old bath, -1) <= 0 {
     @sap.water < water_before
   }
 
@@ -95,8 +101,13 @@ pub fn Cell.soak(edit self, edit bath: Mix) {
   bath.water -= gain
 }
 
-spec fn net_pull(cell: Cell, bath: Mix) -> Int {
-  cell.sap.strength() - bath.strength() - cell.pressure()
+// The sap's strength, less the bath's and the wall's pressure, once `gain` units have crossed. It
+// shares no code with `suction`, so that a slip there can't change what's claimed.
+spec fn net_pull(cell: Cell, bath: Mix, gain: Int) -> Int {
+  water = cell.sap.water + gain
+  inside = (2 * cell.sap.salt + cell.sap.sugar) * 1_000_000 / max(water, 1)
+  outside = (2 * bath.salt + bath.sugar) * 1_000_000 / max(bath.water - gain, 1)
+  inside - outside - max(water - cell.capacity, 0) * wall_stiffness / cell.capacity
 }
 
 spec fn is_stronger(a: Mix, b: Mix) -> Bool {
