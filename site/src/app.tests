@@ -219,3 +219,20 @@ test "the lesson drips by itself, waits while it's paused, and stops when the st
   tab.click("Show me")
   expect tab.is_visible(first_caption) and tab.is_visible("Bath 0 mOsm")
 }
+
+test "after a zoom, the needle pricks the cell that's drawn under it" {
+  set_time_limit(4m)
+  tab = open_microscope()
+  cell = chamber_near(vec2(50, 40))
+  magnified = cell.center * 2.0 - vec2(72, 52)
+  tab.click("Needle")
+  pass_time(tab, 200ms)
+  tab.click("Zoom in")
+  hold(tab, magnified, 100ms)
+  look(tab)
+  wound = color_of(tab, magnified + vec2(-0.3, 0.3))
+  expect (wound.r, wound.b) == (129, 129)
+
+  id = skin.peel(1).find(cell) else panic("it's not in the skin")
+  expect tab.texts(css(".cell h2, .cell .condition")) == ["Cell {id + 1}", "Broken"]
+}

@@ -23,3 +23,14 @@ test "darts leave a cell in brine, and enter it as it's rinsed" {
   expect darts_after(edit world, Solution { liquid: :brine, millimolar: 600 }, 70) == (12, 0)
   expect darts_after(edit world, Solution { liquid: :water }, 50) == (0, 12)
 }
+
+test "threads show only once a cell has shrunk, and reach to its wall" {
+  var world = World(1)
+  id = world.cell_nearest(grid.middle)
+  expect threads(world.sites[id]).is_empty()
+
+  _ = darts_after(edit world, Solution { liquid: :brine, millimolar: 1000 }, 90)
+  (tied, sides) = (threads(world.sites[id]), world.sites[id].chamber.sides)
+  expect tied.size >= 3
+  expect tied.all(thread => sides.any(side => side.depth_of(thread.to) < 0.31))
+}
