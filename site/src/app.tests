@@ -106,6 +106,9 @@ test "a cell pulls away from its wall in brine, and deepens in color" {
   expect shows_near(tab, cell.center + vec2(0, 2.5), is_dart)
   expect shows_near(tab, vec2(6, 62), is_grain)
 
+  wall = color_of(tab, chamber_near(vec2(100, 52)).corners[0])
+  expect wall.g > 160 and wall.r > wall.g + 15
+
   bulb = color_of(tab, vec2(11.8, 37))
   expect bulb.r > 150 and bulb.g < 100 and bulb.b < 100
 }

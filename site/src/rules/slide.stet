@@ -108,6 +108,7 @@ pub fn Slide.prick(edit self, cell: Int) {
 
 pub fn Slide.heat_to(edit self, cell: Int, celsius: Int) {
   claim spares_others(old self, self, cell)
+  claim if celsius < 60 { is_only_moved(old self, self) }
 
   @cells[cell].heat_to(celsius)
 }
