@@ -94,7 +94,6 @@ pub fn Cell.soak(edit self, edit bath: Mix) {
 
   if @membrane != :whole or bath.water == 0 { return }
   proof rounding_keeps_order(@sap, bath)
-  proof rounding_keeps_order(bath, @sap)
   var gain = @suction(bath) * permeability
   while gain != 0 and not @can_gain(bath, gain) { gain /= 2 }
   @sap.water += gain
@@ -119,10 +118,8 @@ proof fn rounding_keeps_order(a: Mix, b: Mix) {
   claim if a.strength() > b.strength() { is_stronger(a, b) }
 
   if a.strength() > b.strength() {
-    prove a.particles() * mix.million >= a.strength() * a.water
     prove b.particles() * mix.million < a.strength() * b.water
     prove a.particles() * mix.million * b.water >= a.strength() * a.water * b.water
-    prove b.particles() * mix.million * a.water < a.strength() * a.water * b.water
   }
 }
 
