@@ -26,10 +26,20 @@ pub type Cell {
 // just enough sugar to keep it so.
 pub fn Cell.new(capacity: Capacity, swelling: Size, pigment: Size) -> Cell {
   claim result.membrane == :whole and result.first_pigment == pigment
+  claim result.capacity == capacity and result.sap.water == capacity + swelling
 
   water = capacity + swelling
   sugar = (wall_pressure(water, capacity) * water).ceil_div(mix.million)
   Cell { sap: Mix { water, sugar, pigment }, capacity, first_pigment: pigment }
+}
+
+// What stays true of a cell, whatever is done to it. Its wall keeps its size, a broken membrane
+// never heals, and nothing but water crosses a whole one.
+pub spec fn is_same_cell(before: Cell, after: Cell) -> Bool {
+  after.capacity == before.capacity
+    and after.first_pigment == before.first_pigment
+    and (before.membrane == :whole or after.membrane == before.membrane)
+    and (after.membrane != :whole or after.sap == Mix { ..before.sap, water: after.sap.water })
 }
 
 fn wall_pressure(water: Int, capacity: Capacity) -> Int {
@@ -66,7 +76,7 @@ pub fn Cell.soak(edit self, edit bath: Mix) {
   // Only water crosses, and none is lost on the way.
   claim are_conserved(old @sap, old bath, @sap, bath)
   claim bath == Mix { ..old bath, water: bath.water }
-  claim @membrane == old @membrane and @first_pigment == old @first_pigment
+  claim @membrane == old @membrane and is_same_cell(old self, self)
 
   // Water goes the way that it's pulled, and never past the point of balance.
   claim if @sap.water > water_before { pull_before > 0 and net_pull(self, bath, 0) >= 0 }
@@ -126,21 +136,21 @@ proof fn rounding_keeps_order(a: Mix, b: Mix) {
 // Lets a share of a broken cell's sap run out into the bath.
 pub fn Cell.bleed(edit self, edit bath: Mix, share: Share) {
   claim are_conserved(old @sap, old bath, @sap, bath)
-  claim @membrane == old @membrane and @first_pigment == old @first_pigment
+  claim @membrane == old @membrane and is_same_cell(old self, self)
   claim if @membrane == :whole { bath == old bath }
 
   if @membrane != :whole { @sap.pour(edit bath, share) }
 }
 
 pub fn Cell.prick(edit self) {
-  claim @membrane != :whole and @sap == old @sap
+  claim @membrane != :whole and @sap == old @sap and is_same_cell(old self, self)
 
   if @membrane == :whole { @membrane = :pricked }
 }
 
 pub fn Cell.heat_to(edit self, celsius: Int) {
   claim (@membrane == :whole) == (old @membrane == :whole and celsius < 60)
-  claim @sap == old @sap
+  claim @sap == old @sap and is_same_cell(old self, self)
 
   if @membrane == :whole and celsius >= scalding_celsius { @membrane = :scalded }
 }

@@ -1,6 +1,6 @@
 // Everything that's on the slide, in whole units. Other modules decide when and where things move,
 // but they can only move them through these methods, so the rules hold whatever they decide.
-import ./cell { Cell }
+import ./cell { Cell, is_same_cell }
 import ./mix { Mix, Share }
 
 // `squares` is the film of liquid that bathes the cells. `supplied` is all that was ever put on the
@@ -31,9 +31,15 @@ spec fn spilled(cell: Cell) -> Int {
   if cell.membrane == :whole { 0 } else { cell.first_pigment - cell.sap.pigment }
 }
 
+// Whether no cell came or went, and each kept what a cell always keeps.
+pub spec fn has_same_cells(before: Slide, after: Slide) -> Bool {
+  after.cells.size == before.cells.size
+    and every k in 0..after.cells.size { is_same_cell(before.cells[k], after.cells[k]) }
+}
+
 // A dry slide, with no cells on it.
 pub fn Slide.new(square_count: Size) -> Slide {
-  claim result.supplied == Mix {}
+  claim result.supplied == Mix {} and result.cells.is_empty()
 
   Slide { squares: List.filled(square_count, Mix {}) }
 }
@@ -42,6 +48,7 @@ pub fn Slide.new(square_count: Size) -> Slide {
 
 pub fn Slide.mount(edit self, take cell: Cell) {
   require cell.membrane == :whole
+  claim @cells == old @cells + [cell]
 
   @supplied.add(cell.sap)
   @cells.push(cell)
@@ -61,7 +68,7 @@ pub fn Slide.drip(edit self, square: Int, drop: Mix) {
 // Whether nothing was added, and no membrane broke or healed.
 spec fn is_only_moved(before: Slide, after: Slide) -> Bool {
   after.supplied == before.supplied
-    and after.cells.size == before.cells.size
+    and has_same_cells(before, after)
     and every k in 0..after.cells.size { after.cells[k].membrane == before.cells[k].membrane }
 }
 
@@ -96,7 +103,7 @@ pub fn Slide.bleed(edit self, cell: Int, square: Int, share: Share) {
 
 spec fn spares_others(before: Slide, after: Slide, cell: Int) -> Bool {
   after.supplied == before.supplied
-    and after.cells.size == before.cells.size
+    and has_same_cells(before, after)
     and every k in 0..after.cells.size { k == cell or after.cells[k] == before.cells[k] }
 }
 
