@@ -1,5 +1,5 @@
 // One onion cell: purple sap, inside a membrane that lets only water through, inside a stiff wall.
-import ./mix { Mix, Share, are_conserved, strength_of }
+import ./mix { Mix, Share, are_conserved, has_poured, strength_of }
 
 // The pressure of a wall that's stretched to hold twice its capacity, in the units of a strength.
 const wall_stiffness = 70_000
@@ -69,38 +69,8 @@ fn Cell.can_gain(self, bath: Mix, gain: Int) -> Bool {
 
 // Lets some water cross a whole membrane, between the sap and one square of the bath.
 pub fn Cell.soak(edit self, edit bath: Mix) {
-  spec water_before = old @sap.water
-  spec pull_before = net_pull(old self, old bath, 0)
-  spec is_working = old @membrane == :whole and old bath.water > 0
-
-  // Only water crosses, and none is lost on the way.
-  claim are_conserved(old @sap, old bath, @sap, bath)
-  claim bath == Mix { ..old bath, water: bath.water }
+  claim is_osmosis(old self, old bath, self, bath)
   claim @membrane == old @membrane and is_same_cell(old self, self)
-
-  // Water goes the way that it's pulled, and never past the point of balance.
-  claim if @sap.water > water_before { pull_before > 0 and net_pull(self, bath, 0) >= 0 }
-  claim if @sap.water < water_before { pull_before < 0 and net_pull(self, bath, 0) <= 0 }
-
-  // It doesn't stop until one more unit would be too many.
-  claim if is_working
-      and pull_before > 0
-      and old bath.water > 1
-      and net_pull(old self, old bath, 1) >= 0 {
-    @sap.water > water_before
-  }
-
-  claim if is_working
-      and pull_before < 0
-      and water_before > 1
-      and net_pull(old self, old bath, -1) <= 0 {
-    @sap.water < water_before
-  }
-
-  // However strengths are rounded, water never goes toward the weaker solution, unless a stretched
-  // wall squeezes it out.
-  claim if @sap.water > water_before { is_stronger(old @sap, old bath) }
-  claim if @sap.water < water_before { is_stronger(old bath, old @sap) or water_before > @capacity }
 
   if @membrane != :whole or bath.water == 0 { return }
   proof rounding_keeps_order(@sap, bath)
@@ -108,6 +78,31 @@ pub fn Cell.soak(edit self, edit bath: Mix) {
   while gain != 0 and not @can_gain(bath, gain) { gain /= 2 }
   @sap.water += gain
   bath.water -= gain
+}
+
+// Whether one soaking may take a cell and its bath to `soaked` and `bath_after`.
+pub spec fn is_osmosis(cell: Cell, bath: Mix, soaked: Cell, bath_after: Mix) -> Bool {
+  gain = soaked.sap.water - cell.sap.water
+  (pull, pull_after) = (net_pull(cell, bath, 0), net_pull(soaked, bath_after, 0))
+
+  // Only water crosses, and none is lost on the way.
+  moves_only_water = are_conserved(cell.sap, bath, soaked.sap, bath_after)
+    and bath_after == Mix { ..bath, water: bath_after.water }
+
+  // Water goes the way that it's pulled, and never past the point of balance. However strengths are
+  // rounded, it never goes toward the weaker solution, unless a stretched wall squeezes it out.
+  may_enter = pull > 0 and pull_after >= 0 and is_stronger(cell.sap, bath)
+  may_leave =
+    pull < 0 and pull_after <= 0 and (is_stronger(bath, cell.sap) or cell.sap.water > cell.capacity)
+
+  // It doesn't stop until one more unit would be too many.
+  is_working = cell.membrane == :whole and bath.water > 0
+  must_enter = is_working and pull > 0 and bath.water > 1 and net_pull(cell, bath, 1) >= 0
+  must_leave = is_working and pull < 0 and cell.sap.water > 1 and net_pull(cell, bath, -1) <= 0
+
+  moves_only_water
+    and (if gain > 0 { may_enter } else { not must_enter })
+    and (if gain < 0 { may_leave } else { not must_leave })
 }
 
 // The sap's strength, less the bath's and the wall's pressure, once `gain` units have crossed. It
@@ -137,7 +132,7 @@ proof fn rounding_keeps_order(a: Mix, b: Mix) {
 pub fn Cell.bleed(edit self, edit bath: Mix, share: Share) {
   claim are_conserved(old @sap, old bath, @sap, bath)
   claim @membrane == old @membrane and is_same_cell(old self, self)
-  claim if @membrane == :whole { bath == old bath }
+  claim if @membrane == :whole { bath == old bath } else { has_poured(old @sap, @sap, share) }
 
   if @membrane != :whole { @sap.pour(edit bath, share) }
 }

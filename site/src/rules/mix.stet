@@ -36,7 +36,19 @@ pub fn Mix.trade(edit self, edit other: Mix, given: Share, taken: Share) {
   (@pigment, other.pigment) = (@pigment - pigment, other.pigment + pigment)
 }
 
-pub fn Mix.pour(edit self, edit into: Mix, share: Share) { @trade(edit into, share, 0) }
+pub fn Mix.pour(edit self, edit into: Mix, share: Share) {
+  claim has_poured(old self, self, share) and are_conserved(old self, old into, self, into)
+
+  @trade(edit into, share, 0)
+}
+
+// Whether a liquid has lost this share of each substance, rounded down.
+pub spec fn has_poured(before: Mix, after: Mix, share: Share) -> Bool {
+  before.water - after.water == before.water * share / 1_000_000
+    and before.salt - after.salt == before.salt * share / 1_000_000
+    and before.sugar - after.sugar == before.sugar * share / 1_000_000
+    and before.pigment - after.pigment == before.pigment * share / 1_000_000
+}
 
 // Whether two liquids hold as much of each substance between them as they did before.
 pub spec fn are_conserved(a_before: Mix, b_before: Mix, a: Mix, b: Mix) -> Bool {

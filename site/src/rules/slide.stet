@@ -1,6 +1,6 @@
 // Everything that's on the slide, in whole units. Other modules decide when and where things move,
 // but they can only move them through these methods, so the rules hold whatever they decide.
-import ./cell { Cell, is_same_cell }
+import ./cell { Cell, is_osmosis, is_same_cell }
 import ./mix { Mix, Share }
 
 // `squares` is the film of liquid that bathes the cells. `supplied` is all that was ever put on the
@@ -73,7 +73,7 @@ spec fn is_only_moved(before: Slide, after: Slide) -> Bool {
 }
 
 pub fn Slide.blot(edit self, square: Int, share: Share) {
-  claim is_only_moved(old self, self)
+  claim is_only_moved(old self, self) and identical(@cells, old @cells)
 
   @squares[square].pour(edit @blotted, share)
 }
@@ -82,19 +82,33 @@ pub fn Slide.blot(edit self, square: Int, share: Share) {
 // ones make a current.
 pub fn Slide.trade(edit self, a: Int, b: Int, share_of_a: Share, share_of_b: Share) {
   require a != b
-  claim is_only_moved(old self, self)
+  claim is_only_moved(old self, self) and identical(@cells, old @cells)
 
   @squares.edit_two(a, b, (edit one, edit other) => one.trade(edit other, share_of_a, share_of_b))
 }
 
+// Whether the paper, and every cell and square but these two, are as they were.
+spec fn touches_only(before: Slide, after: Slide, cell: Int, square: Int) -> Bool {
+  spares_others(before, after, cell)
+    and after.blotted == before.blotted
+    and after.squares.size == before.squares.size
+    and every k in 0..after.squares.size { k == square or after.squares[k] == before.squares[k] }
+}
+
 pub fn Slide.soak(edit self, cell: Int, square: Int) {
-  claim is_only_moved(old self, self)
+  claim is_only_moved(old self, self) and touches_only(old self, self, cell, square)
+  claim is_osmosis(old @cells[cell], old @squares[square], @cells[cell], @squares[square])
 
   @cells[cell].soak(edit @squares[square])
 }
 
 pub fn Slide.bleed(edit self, cell: Int, square: Int, share: Share) {
-  claim is_only_moved(old self, self)
+  claim is_only_moved(old self, self) and touches_only(old self, self, cell, square)
+  claim if @cells[cell].membrane == :whole {
+    @cells[cell] == old @cells[cell]
+  } else {
+    mix.has_poured(old @cells[cell].sap, @cells[cell].sap, share)
+  }
 
   @cells[cell].bleed(edit @squares[square], share)
 }
@@ -109,6 +123,8 @@ spec fn spares_others(before: Slide, after: Slide, cell: Int) -> Bool {
 
 pub fn Slide.prick(edit self, cell: Int) {
   claim spares_others(old self, self, cell)
+  claim @cells[cell].sap == old @cells[cell].sap
+  claim if old @cells[cell].membrane == :whole { @cells[cell].membrane == :pricked }
 
   @cells[cell].prick()
 }
@@ -116,6 +132,11 @@ pub fn Slide.prick(edit self, cell: Int) {
 pub fn Slide.heat_to(edit self, cell: Int, celsius: Int) {
   claim spares_others(old self, self, cell)
   claim if celsius < 60 { is_only_moved(old self, self) }
+  claim if celsius >= 60 and old @cells[cell].membrane == :whole {
+    @cells[cell].membrane == :scalded
+  }
+
+  claim @cells[cell].sap == old @cells[cell].sap
 
   @cells[cell].heat_to(celsius)
 }
