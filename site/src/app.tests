@@ -204,6 +204,39 @@ test "the ledger accounts for a drop that's let fall by the keyboard" {
   ]
 }
 
+// The figures in a row of the ledger.
+fn figures_in(row: Str) -> List<Int> {
+  row.replace(",", "").split(' ').list().filter_map(word => word.to_int())
+}
+
+test "the ledger finds salt and a broken cell's sap in the bath and on the paper" {
+  set_time_limit(4m)
+  tab = open_microscope()
+  tab.click("Brine")
+  hold(tab, vec2(132, 52), 100ms)
+  tab.click("Needle")
+  hold(tab, chamber_near(vec2(140, 52)).center, 100ms)
+
+  // Rinsing from the left takes the paper back to the right, where both of those are.
+  tab.click("Water")
+  hold(tab, vec2(70, 52), 2s)
+  expect tab.is_visible("1 broken")
+
+  tab.click("Ledger")
+  expect tab.texts(css("thead th"))
+    == ["Substance", "Put on the slide", "In the cells", "In the bath", "On the paper", "Missing"]
+  rows = tab.texts(css("tbody tr"))
+  expect rows.size == 4
+  expect rows[2].starts_with("Sugar 186,409,750 ")
+  expect rows[3].starts_with("Pigment 10,505,920,000 ")
+  for row in rows {
+    [supplied, in_cells, in_bath, on_paper, missing] =
+      figures_in(row) else panic("a figure is missing")
+    expect in_bath > on_paper > 0 and (in_cells == 0) == row.starts_with("Salt")
+    expect supplied == in_cells + in_bath + on_paper and missing == 0
+  }
+}
+
 test "the lesson drips by itself, waits while it's paused, and stops when the student takes over" {
   set_time_limit(4m)
   tab = open_microscope()

@@ -19,6 +19,12 @@ pub Account is fields.Fields
 data Totals { supplied: Mix, in_cells: Mix, in_bath: Mix, on_paper: Mix }
 
 pub fn accounts(slide: Slide) -> List<Account> {
+  claim result.map(row => row.substance) == ["Water", "Salt", "Sugar", "Pigment"]
+  claim is_true_account(result[0], slide, mix => mix.water)
+  claim is_true_account(result[1], slide, mix => mix.salt)
+  claim is_true_account(result[2], slide, mix => mix.sugar)
+  claim is_true_account(result[3], slide, mix => mix.pigment)
+
   totals = Totals {
     supplied: slide.supplied,
     in_cells: slide.in_cells(),
@@ -32,6 +38,19 @@ pub fn accounts(slide: Slide) -> List<Account> {
     totals.account("Sugar", mix => mix.sugar),
     totals.account("Pigment", mix => mix.pigment),
   ]
+}
+
+// Whether each of a row's figures is what that place holds, and nothing is missing.
+spec fn is_true_account(row: Account, slide: Slide, amount: fn(Mix) -> Int) -> Bool {
+  shows(row.supplied, amount(slide.supplied))
+    and shows(row.in_cells, slide.cells.sum(cell => amount(cell.sap)))
+    and shows(row.in_bath, slide.squares.sum(square => amount(square)))
+    and shows(row.on_paper, amount(slide.blotted))
+    and shows(row.missing, 0)
+}
+
+spec fn shows(figure: Str, units: Int) -> Bool {
+  Size.of(units) is some(count) and figure == count.with_commas()
 }
 
 fn Totals.account(self, substance: Str, amount: fn(Mix) -> Int) -> Account {

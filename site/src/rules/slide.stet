@@ -144,12 +144,22 @@ pub fn Slide.heat_to(edit self, cell: Int, celsius: Int) {
 // ## Counting
 
 pub fn Slide.in_cells(self) -> Mix {
+  claim result.water == @cells.sum(cell => cell.sap.water)
+  claim result.salt == @cells.sum(cell => cell.sap.salt)
+  claim result.sugar == @cells.sum(cell => cell.sap.sugar)
+  claim result.pigment == @cells.sum(cell => cell.sap.pigment)
+
   var total = Mix {}
   for cell in @cells { total.add(cell.sap) }
   total
 }
 
 pub fn Slide.in_bath(self) -> Mix {
+  claim result.water == @squares.sum(square => square.water)
+  claim result.salt == @squares.sum(square => square.salt)
+  claim result.sugar == @squares.sum(square => square.sugar)
+  claim result.pigment == @squares.sum(square => square.pigment)
+
   var total = Mix {}
   for square in @squares { total.add(square) }
   total
