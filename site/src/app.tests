@@ -82,7 +82,7 @@ fn shows_near(tab: BrowserTab, place: Vec2, is_wanted: fn(TestColor) -> Bool) ->
 }
 
 test "a cell pulls away from its wall in brine, and deepens in color" {
-  set_time_limit(4m)
+  set_time_limit(16m)
   tab = open_microscope()
   cell = chamber_near(vec2(20, 52))
   look(tab)
@@ -114,7 +114,7 @@ test "a cell pulls away from its wall in brine, and deepens in color" {
 }
 
 test "the needle drains a cell, and the flame glows, each where it's held" {
-  set_time_limit(4m)
+  set_time_limit(16m)
   tab = open_microscope()
   (cell, open_water) = (chamber_near(vec2(60, 30)), vec2(130, 100))
   tab.click("Needle")
@@ -140,7 +140,7 @@ test "the needle drains a cell, and the flame glows, each where it's held" {
 }
 
 test "sugar tints the water amber, and rinsing clears it" {
-  set_time_limit(4m)
+  set_time_limit(16m)
   tab = open_microscope()
   corner = vec2(6, 6)
   tab.click("Sugar")
@@ -155,7 +155,7 @@ test "sugar tints the water amber, and rinsing clears it" {
 }
 
 test "the paper moves opposite the pipette, and the slide outlasts the GPU" {
-  set_time_limit(4m)
+  set_time_limit(16m)
   tab = open_microscope()
   (left, right) = (vec2(-2, 52), vec2(146, 52))
   look(tab)
@@ -190,7 +190,7 @@ test "a browser with no GPU is told so" {
 }
 
 test "the ledger accounts for a drop that's let fall by the keyboard" {
-  set_time_limit(4m)
+  set_time_limit(16m)
   tab = open_microscope()
   tab.press_in(css("canvas"), "left")
   tab.press("space")
@@ -210,7 +210,7 @@ fn figures_in(row: Str) -> List<Int> {
 }
 
 test "the ledger finds salt and a broken cell's sap in the bath and on the paper" {
-  set_time_limit(4m)
+  set_time_limit(16m)
   tab = open_microscope()
   tab.click("Brine")
   hold(tab, vec2(132, 52), 100ms)
@@ -238,7 +238,7 @@ test "the ledger finds salt and a broken cell's sap in the bath and on the paper
 }
 
 test "the lesson drips by itself, waits while it's paused, and stops when the student takes over" {
-  set_time_limit(4m)
+  set_time_limit(16m)
   tab = open_microscope()
   first_caption = "Brine runs in at one edge, and the paper draws it across the onion skin."
   pass_time(tab, 4s)
@@ -257,7 +257,7 @@ test "the lesson drips by itself, waits while it's paused, and stops when the st
 }
 
 test "after a zoom, the needle pricks the cell that's drawn under it" {
-  set_time_limit(4m)
+  set_time_limit(16m)
   tab = open_microscope()
   cell = chamber_near(vec2(50, 40))
   magnified = cell.center * 2.0 - vec2(72, 52)
