@@ -26,13 +26,23 @@ pub data Spot { square: Int, weight: F64 }
 
 // The squares whose centers are inside a circle.
 pub fn patch(center: Vec2, radius: F32) -> List<Spot> {
+  claim every spot in result { 0.0 <= spot.weight <= 1.0 }
+
   (first, last) = (square_at(center - radius), square_at(center + radius))
   var spots = List<Spot>()
   for row in first / columns..=last / columns {
+    invariant every spot in spots { 0.0 <= spot.weight <= 1.0 }
+
     for column in first % columns..=last % columns {
+      invariant every spot in spots { 0.0 <= spot.weight <= 1.0 }
+
       square = row * columns + column
       nearness = 1.0 - (center_of(square) - center).length_squared() / (radius * radius)
       if nearness > 0.0 {
+        prove not (radius * radius < 0.0)
+        prove not ((center_of(square) - center).length_squared() < 0.0)
+        prove nearness <= 1.0
+        prove 0.0 <= nearness * nearness <= 1.0
         spots.push(Spot { square, weight: F64(nearness * nearness) })
       }
     }
