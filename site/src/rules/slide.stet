@@ -66,14 +66,19 @@ pub fn Slide.drip(edit self, square: Int, drop: Mix) {
 // ## Moving what's on it
 
 // Whether nothing was added, and no membrane broke or healed.
-spec fn is_only_moved(before: Slide, after: Slide) -> Bool {
+pub spec fn is_only_moved(before: Slide, after: Slide) -> Bool {
   after.supplied == before.supplied
     and has_same_cells(before, after)
     and every k in 0..after.cells.size { after.cells[k].membrane == before.cells[k].membrane }
 }
 
+// Whether nothing was added, and no cell was touched.
+pub spec fn is_only_stirred(before: Slide, after: Slide) -> Bool {
+  after.supplied == before.supplied and identical(after.cells, before.cells)
+}
+
 pub fn Slide.blot(edit self, square: Int, share: Share) {
-  claim is_only_moved(old self, self) and identical(@cells, old @cells)
+  claim is_only_stirred(old self, self)
 
   @squares[square].pour(edit @blotted, share)
 }
@@ -82,7 +87,7 @@ pub fn Slide.blot(edit self, square: Int, share: Share) {
 // ones make a current.
 pub fn Slide.trade(edit self, a: Int, b: Int, share_of_a: Share, share_of_b: Share) {
   require a != b
-  claim is_only_moved(old self, self) and identical(@cells, old @cells)
+  claim is_only_stirred(old self, self)
 
   @squares.edit_two(a, b, (edit one, edit other) => one.trade(edit other, share_of_a, share_of_b))
 }
@@ -115,7 +120,7 @@ pub fn Slide.bleed(edit self, cell: Int, square: Int, share: Share) {
 
 // ## Breaking a cell
 
-spec fn spares_others(before: Slide, after: Slide, cell: Int) -> Bool {
+pub spec fn spares_others(before: Slide, after: Slide, cell: Int) -> Bool {
   after.supplied == before.supplied
     and has_same_cells(before, after)
     and every k in 0..after.cells.size { k == cell or after.cells[k] == before.cells[k] }

@@ -2,7 +2,7 @@
 // stir it. That's worked out in floats, which only choose the shares that the squares trade.
 import shading { Vec2, noise, smoothstep, vec2 }
 import ../rules/mix { Share }
-import ../rules/slide { Slide }
+import ../rules/slide { Slide, is_only_stirred }
 import ./grid { columns, rows, square_count }
 
 // A wave crosses less than a square at a time, so it takes several strides in each step.
@@ -57,6 +57,8 @@ fn bumps(place: Vec2, offset: Vec2) -> F64 {
 }
 
 pub fn Current.step(edit self, edit slide: Slide, seconds: F64) {
+  claim is_only_stirred(old slide, slide)
+
   for square, liquid in slide.squares { @levels[square] = F64(liquid.water) / F64(grid.depth) }
 
   @stir(seconds)

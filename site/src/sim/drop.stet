@@ -29,7 +29,24 @@ pub data Drop { place: Vec2, solution: Solution, age: Int = 0 }
 
 pub fn Drop.is_pouring(self) -> Bool { @age <= pouring_steps }
 
+// Whether all that was added could have come from these drops, in their next step. Only brine has
+// salt, only syrup has sugar, and none has pigment.
+pub spec fn is_supplied_by(drops: [Drop], before: Mix, after: Mix) -> Bool {
+  (after.water == before.water or any drop in drops { has_more(drop) })
+    and (after.salt == before.salt
+      or any drop in drops { has_more(drop) and drop.solution.liquid == :brine })
+    and (after.sugar == before.sugar
+      or any drop in drops { has_more(drop) and drop.solution.liquid == :syrup })
+    and after.pigment == before.pigment
+}
+
+spec fn has_more(drop: Drop) -> Bool { drop.age < 10 }
+
 pub fn Drop.step(edit self, edit slide: Slide) {
+  claim identical(self, Drop { ..old self, age: @age }) and @age == old @age + 1
+  claim identical(slide.cells, old slide.cells)
+  claim is_supplied_by([old self], old slide.supplied, slide.supplied)
+
   @age += 1
   if not @is_pouring() { return }
   for spot in grid.patch(@place, radius) {

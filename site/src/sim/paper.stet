@@ -2,7 +2,7 @@
 // up the surplus, and so draws each drop through the skin.
 import shading { Vec2 }
 import ../rules/mix { million }
-import ../rules/slide { Slide }
+import ../rules/slide { Slide, is_only_stirred }
 import ./grid
 
 pub const width = 56
@@ -21,6 +21,8 @@ pub fn Paper.move_opposite(edit self, place: Vec2) {
 }
 
 pub fn Paper.step(edit self, edit slide: Slide) {
+  claim is_only_stirred(old slide, slide)
+
   @reach += (1.0 - @reach) * 0.2
   left = if @edge == :left { 0 } else { grid.columns - overlap }
   top = (grid.rows - width) / 2

@@ -1,7 +1,7 @@
 // A cell's place in the skin, which decides the squares that it soaks in.
 import shading { Vec2, random }
 import ../rules/cell { Cell }
-import ../rules/slide { Slide }
+import ../rules/slide { Slide, is_only_moved, spares_others }
 import ./grid
 import ./outline { Outline }
 import ./skin { Chamber }
@@ -29,6 +29,9 @@ pub type Site {
 
 // Mounts a new cell on the slide. No two are quite as sweet or as purple as each other.
 pub fn Site.new(edit slide: Slide, take chamber: Chamber, seed: Int) -> Site {
+  claim result.id == old slide.cells.size and slide.cells.size == result.id + 1
+  claim slide.cells[..result.id] == old slide.cells and slide.cells[result.id].membrane == :whole
+
   capacity = chamber.squares.size * sap_per_square
   swelling = capacity * between(66, 94, seed) / 1000
   pigment = chamber.squares.size * pigment_per_square * between(62, 135, seed + 1) / 100
@@ -46,6 +49,9 @@ pub fn Site.prick(edit self, edit slide: Slide, place: Vec2) {
 }
 
 pub fn Site.step(edit self, edit slide: Slide, turn: Int) {
+  claim is_only_moved(old slide, slide) and spares_others(old slide, slide, @id)
+  claim @id == old @id and identical(@chamber, old @chamber)
+
   squares = @chamber.squares
   if slide.cells[@id].membrane == :whole {
     for k in turn % soaking_turns..squares.size by soaking_turns { slide.soak(@id, squares[k]) }

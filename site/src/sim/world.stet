@@ -1,15 +1,15 @@
 // A slide of red onion skin, and all that can be done to it. Nothing here needs a GPU.
 import shading { Vec2 }
 import ../rules/mix { Mix }
-import ../rules/slide { Slide }
+import ../rules/slide { Slide, has_same_cells }
 import ./current { Current }
-import ./drop { Drop, Solution }
+import ./drop { Drop, Solution, is_supplied_by }
 import ./grid
 import ./paper { Paper }
 import ./skin
 import ./specks { Speck }
 import ./tissue { Site }
-import ./warmth { Warmth }
+import ./warmth { Warmth, is_no_warmer }
 
 pub const steps_per_second = 30
 
@@ -23,9 +23,14 @@ pub type World {
   pub readonly steps: Int = 0,
   current: Current,
 }
+  // Each cell has one site, at the same position in the list.
+  claim @sites.size == @slide.cells.size and every id in 0..@sites.size { @sites[id].id == id }
 
 // A piece of skin that's mounted in pure water. Each number gives a different one.
 pub fn World.new(number: Int) -> World {
+  claim every cell in result.slide.cells { cell.membrane == :whole }
+  claim result.drops.is_empty() and every degrees in result.warmth.celsius { degrees == 20.0 }
+
   var slide = Slide(grid.square_count), sites = List<Site>()
   for square in 0..grid.square_count { slide.drip(square, Mix { water: grid.depth }) }
   for k, chamber in skin.peel(number) {
@@ -68,6 +73,24 @@ pub fn World.prick(edit self, place: Vec2) {
 pub fn World.warm(edit self, place: Vec2) { @warmth.hold_flame(place) }
 
 pub fn World.step(edit self) {
+  // Nothing is added but what a drop pours in, and each drop runs out.
+  claim is_supplied_by(old @drops, old @slide.supplied, @slide.supplied)
+  claim if old @drops.is_empty() { @slide.supplied == old @slide.supplied and @drops.is_empty() }
+  claim every drop in @drops {
+    any earlier in old @drops {
+      drop.solution == earlier.solution and drop.age == earlier.age + 1
+    }
+  }
+
+  // A cell breaks if the glass under it is at 60 °C, and not otherwise.
+  claim has_same_cells(old @slide, @slide) and is_no_warmer(old @warmth, @warmth)
+  claim every id in 0..@sites.size {
+    if old @slide.cells[id].membrane == :whole {
+      is_hot = @warmth.scalds(old @sites[id].chamber.squares)
+      @slide.cells[id].membrane == if is_hot { :scalded } else { :whole }
+    }
+  }
+
   @steps += 1
   for edit drop in @drops { drop.step(edit @slide) }
   @drops.retain(drop => drop.progress() < 1.0)
