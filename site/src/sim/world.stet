@@ -51,6 +51,12 @@ pub fn World.seconds(self) -> F64 { F64(@steps) / F64(steps_per_second) }
 
 // The id of the cell whose wall is round a place.
 pub fn World.cell_at(self, place: Vec2) -> Int? {
+  claim if result is some(id) {
+    0 <= id < @sites.size and @sites[id].chamber.has(place)
+  } else {
+    every site in @sites { not site.chamber.has(place) }
+  }
+
   @sites.find_where(site => site.chamber.has(place))
 }
 
