@@ -6,6 +6,14 @@ import ./page/gauges { CellGauge, Census }
 import ./page/ledger { Ledger }
 import ./page/stage { Stage }
 import ./page/tray { Tray }
+import ./sim/hand { Hand }
+import ./sim/world { World }
+
+// The page changes its world only by a step of a hand or of the world, so their claims cover all
+// that happens to it.
+claim never uses World.drip except [Hand.step]
+claim never uses World.prick except [Hand.step]
+claim never uses World.warm except [Hand.step]
 
 view Page() {
   var listener = shortcuts.Listener()

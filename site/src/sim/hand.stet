@@ -58,6 +58,8 @@ pub fn Hand.step(edit self, edit world: World) {
     }
   }
 
+  claim if old world.is_unharmed() and used != :needle and used != :flame { world.is_unharmed() }
+
   // Only the flame warms the glass, and only a pipette lets a drop fall, of what it holds.
   claim if used != :flame { identical(world.warmth, old world.warmth) }
   claim if used.liquid is some(liquid) and old @steps_held % 10 == 0 {

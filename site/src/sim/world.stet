@@ -26,10 +26,16 @@ pub type World {
   // Each cell has one site, at the same position in the list.
   claim @sites.size == @slide.cells.size and every id in 0..@sites.size { @sites[id].id == id }
 
+// Whether no cell is broken, and the glass is nowhere hot enough to break one. A world starts so,
+// and stays so until the needle or the flame is used.
+pub spec fn World.is_unharmed(self) -> Bool {
+  (every cell in @slide.cells { cell.membrane == :whole })
+    and every degrees in @warmth.celsius { degrees < 60.0 }
+}
+
 // A piece of skin that's mounted in pure water. Each number gives a different one.
 pub fn World.new(number: Int) -> World {
-  claim every cell in result.slide.cells { cell.membrane == :whole }
-  claim result.drops.is_empty() and every degrees in result.warmth.celsius { degrees == 20.0 }
+  claim result.is_unharmed() and result.drops.is_empty()
 
   var slide = Slide(grid.square_count), sites = List<Site>()
   for square in 0..grid.square_count { slide.drip(square, Mix { water: grid.depth }) }
@@ -95,6 +101,12 @@ pub fn World.step(edit self) {
       is_hot = @warmth.scalds(old @sites[id].chamber.squares)
       @slide.cells[id].membrane == if is_hot { :scalded } else { :whole }
     }
+  }
+
+  claim if old @is_unharmed() {
+    @is_unharmed()
+      and @slide.blotted.pigment == 0
+      and every square in @slide.squares { square.pigment == 0 }
   }
 
   @steps += 1
