@@ -52,9 +52,28 @@ pub fn Site.step(edit self, edit slide: Slide, turn: Int) {
   claim is_only_moved(old slide, slide) and spares_others(old slide, slide, @id)
   claim @id == old @id and identical(@chamber, old @chamber)
 
+  // An unbroken cell soaks in each of its own squares every third turn, and nothing else changes
+  // it.
+  claim before Slide.soak(_, cell, square) { cell == old @id and old @chamber.squares.has(square) }
+  claim if old slide.cells[@id].membrane == :whole {
+    every k in 0..@chamber.squares.size {
+      k % 3 != turn % 3 or Slide.soak(cell: @id, square: @chamber.squares[k]) called
+    }
+  }
+
+  claim before Slide.bleed(_, cell, _, _) {
+    cell == old @id and old slide.cells[cell].membrane != :whole
+  }
+
   squares = @chamber.squares
   if slide.cells[@id].membrane == :whole {
-    for k in turn % soaking_turns..squares.size by soaking_turns { slide.soak(@id, squares[k]) }
+    for k in turn % soaking_turns..squares.size by soaking_turns {
+      invariant every j in 0..k {
+        j % 3 != turn % 3 or Slide.soak(cell: @id, square: squares[j]) called
+      }
+
+      slide.soak(@id, squares[k])
+    }
   } else if @wound is some(wound) {
     for spot in grid.patch(wound, 2.2) {
       slide.bleed(@id, spot.square, (spot.weight * wound_share).to_int_clamped())

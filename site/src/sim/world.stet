@@ -109,6 +109,13 @@ pub fn World.step(edit self) {
       and every square in @slide.squares { square.pigment == 0 }
   }
 
+  // Every cell has its turn to soak or to bleed.
+  claim every id in 0..@sites.size {
+    any Site.step(site, _, turn) returned _ { site.id == id and turn == @steps }
+  }
+
+  claim @steps == old @steps + 1
+
   @steps += 1
   for edit drop in @drops { drop.step(edit @slide) }
   @drops.retain(drop => drop.progress() < 1.0)
