@@ -51,6 +51,43 @@ test "syrup shrinks a cell less than brine does, mole for mole" {
   expect salted.percent_full(near) + 10 < sugared.percent_full(near) < 90
 }
 
+// The water that a cell holds when its sap pulls just as hard as the bath and the wall push. It's
+// solved for here, and shares no code with the rules. `osmolar` is in moles of particles a liter.
+fn balanced_water(cell: Cell, osmolar: F64) -> F64 {
+  (sugar, capacity, outside) = (F64(cell.sap.sugar), F64(cell.capacity), osmolar / 55.5)
+  if sugar / capacity <= outside { return sugar / outside }
+
+  // sugar / water == outside + 0.07 * (water / capacity - 1)
+  (a, b) = (0.07 / capacity, outside - 0.07)
+  ((b * b + 4.0 * a * sugar).sqrt() - b) / (2.0 * a)
+}
+
+// Each cell is judged by the sugar and the capacity that it began with.
+fn World.expect_balance(self, fresh: [Cell], osmolar: F64) {
+  for id, cell in @slide.cells {
+    if cell.membrane != :whole { continue }
+    expect (F64(cell.sap.water) / balanced_water(fresh[id], osmolar) - 1.0).abs() < 0.0002
+  }
+}
+
+// The brine pulls every cell from its wall. The syrup is weak, so every wall still pushes.
+test "every unbroken cell settles at its balance in one solution, and again when it's rinsed" {
+  set_time_limit(10m)
+  (solution, osmolar) = each((brine, 1.2), (Solution { liquid: :syrup, millimolar: 200 }, 0.2))
+  var world = World(3)
+  fresh = world.slide.cells
+  world.prick(grid.middle)
+
+  world.irrigate(solution, 90)
+  world.expect_balance(fresh, osmolar)
+  stretched = world.slide.cells.count(cell => cell.sap.water > cell.capacity)
+  expect stretched == if solution == brine { 0 } else { fresh.size - 1 }
+
+  world.irrigate(water, 90)
+  world.expect_balance(fresh, 0.0)
+  expect world.count(:whole) == fresh.size - 1
+}
+
 test "the paper soaks up as much as was dripped" {
   var world = World(1)
   before = world.slide.supplied.water
