@@ -272,3 +272,15 @@ test "after a zoom, the needle pricks the cell that's drawn under it" {
   id = skin.peel(1).find(cell) else panic("it's not in the skin")
   expect tab.texts(css(".cell h2, .cell .condition")) == ["Cell {id + 1}", "Broken"]
 }
+
+test "a click with Look doesn't turn into a prick while the slide is paused" {
+  set_time_limit(16m)
+  tab = open_microscope()
+  tab.click("Look")
+  tab.click("Pause")
+  hold(tab, chamber_near(vec2(50, 40)).center, 200ms)
+  tab.click("Needle")
+  tab.click("Resume")
+  pass_time(tab, 400ms)
+  expect tab.is_visible("0 broken")
+}

@@ -15,6 +15,9 @@ pub table Tool | liquid: Liquid? {
   look         | none
 }
 
+// One use of a tool.
+data Stroke { tool: Tool, place: Vec2 }
+
 // `place` is none while the hand is away from the slide.
 pub type Hand {
   pub tool: Tool = :brine,
@@ -22,25 +25,42 @@ pub type Hand {
   pub place: Vec2? = none,
   pub readonly is_down: Bool = false,
   pub readonly steps_held: Size = 0,
-  has_unused_press: Bool = false,
+  unused_press: Stroke? = none,
 }
 
 pub fn Hand.new() -> Hand { Hand {} }
 
-// A press counts even if it's let go before the next step.
-pub fn Hand.press(edit self) { (@is_down, @has_unused_press, @steps_held) = (true, true, 0) }
+// A press counts even if it's let go before the next step, which may be a long way off if the slide
+// is paused. So it keeps the tool and the place that it was made with.
+pub fn Hand.press(edit self) {
+  claim @next_tool() == if @place is none { Tool.look } else { @tool }
+  claim identical(@next_place(), @place)
+
+  (@is_down, @steps_held) = (true, 0)
+  @unused_press = @held_stroke()
+}
 
 pub fn Hand.lift(edit self) { @is_down = false }
 
-// Whether the next step uses the tool.
-pub spec fn Hand.is_working(self) -> Bool { (@is_down or @has_unused_press) and @place is not none }
+fn Hand.held_stroke(self) -> Stroke? {
+  if @is_down { Stroke { tool: @tool, place: try @place } } else { none }
+}
+
+// The tool that the next step uses, and where. A hand that isn't pressing is only looking.
+spec fn Hand.next_tool(self) -> Tool {
+  @unused_press?.tool else if @is_down and @place is not none { @tool } else { :look }
+}
+
+spec fn Hand.next_place(self) -> Vec2? {
+  if @unused_press is some(press) { press.place } else { @place }
+}
 
 pub fn Hand.step(edit self, edit world: World) {
-  spec used = if old @is_working() { old @tool } else { Tool.look }
+  spec used = old @next_tool()
 
-  // Looking changes nothing, and nor does a hand that was lifted before the last step.
+  // Looking changes nothing, and a press that's been let go counts only once.
   claim if used == :look { identical(world, old world) }
-  claim @tool == old @tool and (old @is_down or not @is_working())
+  claim @tool == old @tool and (old @is_down or @next_tool() == :look)
 
   // No tool adds or moves a unit by itself. That's left to the world's step.
   claim world.slide.supplied == old world.slide.supplied
@@ -53,7 +73,8 @@ pub fn Hand.step(edit self, edit world: World) {
   // The needle breaks the cell that it's in, and no other cell breaks.
   claim every id in 0..world.slide.cells.size {
     if old world.slide.cells[id].membrane == :whole {
-      is_hit = used == :needle and old @place is some(place) and old world.cell_at(place) == id
+      is_hit =
+        used == :needle and old @next_place() is some(place) and old world.cell_at(place) == id
       world.slide.cells[id].membrane == if is_hit { :pricked } else { :whole }
     }
   }
@@ -70,13 +91,12 @@ pub fn Hand.step(edit self, edit world: World) {
     identical(world.drops, old world.drops)
   }
 
-  if not replace(edit @has_unused_press, false) and not @is_down { return }
-  place = @place else return
-  if @tool.liquid is some(liquid) and @steps_held % steps_between_drops == 0 {
+  Stroke { tool, place } = (@unused_press.take() else @held_stroke()) else return
+  if tool.liquid is some(liquid) and @steps_held % steps_between_drops == 0 {
     world.drip(place, Solution { liquid, millimolar: @millimolar })
   }
 
-  if @tool == :needle { world.prick(place) }
-  if @tool == :flame { world.warm(place) }
+  if tool == :needle { world.prick(place) }
+  if tool == :flame { world.warm(place) }
   @steps_held += 1
 }

@@ -23,3 +23,13 @@ test "only the needle and the flame break cells" {
 
   expect world.slide.cells.any(cell => cell.membrane != :whole) == (hand.tool is :needle | :flame)
 }
+
+test "a tap counts with the tool and at the place where it was made" {
+  var world = World(1), hand = Hand { tool: each(Tool.look, Tool.needle), place: grid.middle }
+  expected = if hand.tool == :needle { world.cell_at(grid.middle) } else { none }
+  hand.press()
+  hand.lift()
+  (hand.tool, hand.place) = (:needle, grid.middle / 2.0)
+  for _ in 0..2 { hand.step(edit world) }
+  for id, cell in world.slide.cells { expect (cell.membrane == :pricked) == (expected == id) }
+}
