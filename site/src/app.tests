@@ -284,3 +284,136 @@ test "a click with Look doesn't turn into a prick while the slide is paused" {
   pass_time(tab, 400ms)
   expect tab.is_visible("0 broken")
 }
+
+// ## Fingers, and moving the view
+//
+// A place here is where the pointer would be if the view had never moved.
+
+fn finger_down(tab: BrowserTab, place: Vec2, finger: Int = 1) {
+  (x, y) = pixel_of(tab, place)
+  tab.finger_down(css("canvas"), x, y, finger: finger)
+}
+
+fn finger_move(tab: BrowserTab, place: Vec2, finger: Int = 1) {
+  (x, y) = pixel_of(tab, place)
+  tab.finger_move(css("canvas"), x, y, finger: finger)
+}
+
+fn drag(tab: BrowserTab, from: Vec2, to: Vec2) {
+  point_to(tab, from)
+  tab.pointer_down()
+  point_to(tab, to)
+  tab.pointer_up()
+}
+
+// Points at three cells where they should now be drawn, and reads their numbers off the panel.
+fn expect_view(tab: BrowserTab, drawn_at: fn(Vec2) -> Vec2) {
+  for place in [vec2(52, 40), vec2(72, 52), vec2(80, 64)] {
+    cell = chamber_near(place)
+    id = skin.peel(1).find(cell) else panic("it's not in the skin")
+    point_to(tab, drawn_at(cell.center))
+    wait(200ms)
+    expect tab.texts(css(".cell h2")) == ["Cell {id + 1}"]
+  }
+}
+
+fn open_with(tool: Str) -> BrowserTab {
+  tab = open_microscope()
+  tab.click(tool)
+  wait(200ms)
+  tab
+}
+
+fn broken_count(tab: BrowserTab) -> Int {
+  wait(400ms)
+  figures_in(tab.texts(css(".census li.broken"))[0])[0]
+}
+
+// Each has a little over 31 million units of salt.
+fn drops_of_brine(tab: BrowserTab) -> Int {
+  wait(700ms)
+  tab.click("Ledger")
+  salt = figures_in(tab.texts(css("tbody tr"))[1])[0]
+  tab.click("Close")
+  salt.ceil_div(32_000_000)
+}
+
+test "a drag moves the view with Look, and with no other tool" {
+  set_time_limit(16m)
+  tab = open_with("Water")
+  tab.click("Zoom in")
+  drag(tab, vec2(60, 40), vec2(90, 56))
+  expect_view(tab, place => place * 2.0 - vec2(72, 52))
+
+  tab.click("Look")
+  drag(tab, vec2(60, 40), vec2(90, 56))
+  expect_view(tab, place => place * 2.0 - vec2(72, 52) + vec2(30, 16))
+
+  finger_down(tab, vec2(90, 56))
+  finger_move(tab, vec2(40, 30))
+  tab.finger_up()
+  expect_view(tab, place => place * 2.0 - vec2(72, 52) - vec2(20, 10))
+}
+
+// The first finger lands early, and slides a little.
+test "two fingers zoom about their middle, and neither uses the tool" {
+  set_time_limit(16m)
+  tab = open_with(each("Needle", "Brine"))
+  finger_down(tab, vec2(54, 45))
+  finger_move(tab, vec2(50, 45))
+  wait(200ms)
+  finger_down(tab, vec2(70, 45), finger: 2)
+  finger_move(tab, vec2(40, 45))
+  finger_move(tab, vec2(80, 45), finger: 2)
+  tab.finger_up(finger: 2)
+  wait(400ms)
+  tab.finger_up()
+  expect broken_count(tab) == 0 and drops_of_brine(tab) == 0
+  expect_view(tab, place => place * 2.0 - vec2(60, 45))
+}
+
+test "a finger that only rests with the needle, or is interrupted, pricks nothing" {
+  set_time_limit(16m)
+  tab = open_with("Needle")
+  finger_down(tab, vec2(50, 45))
+  wait(1s)
+  finger_down(tab, vec2(70, 45), finger: 2)
+  tab.finger_up()
+  tab.finger_up(finger: 2)
+  expect broken_count(tab) == 0
+
+  finger_down(tab, vec2(50, 45))
+  tab.cancel_touch()
+  expect broken_count(tab) == 0
+}
+
+test "one finger pricks a cell by a tap, and scratches several by a drag" {
+  set_time_limit(16m)
+  tab = open_with("Needle")
+  finger_down(tab, chamber_near(vec2(30, 30)).center)
+  tab.finger_up()
+  expect broken_count(tab) == 1
+
+  finger_down(tab, chamber_near(vec2(70, 30)).center)
+  wait(400ms)
+  for place in [vec2(70, 45), vec2(70, 60)] {
+    finger_move(tab, chamber_near(place).center)
+    wait(200ms)
+  }
+
+  tab.finger_up()
+  expect broken_count(tab) >= 3
+}
+
+test "one finger lets a drop fall by a tap, and more by holding" {
+  set_time_limit(16m)
+  tab = open_with("Brine")
+  finger_down(tab, vec2(72, 52))
+  tab.finger_up()
+  expect drops_of_brine(tab) == 1
+
+  finger_down(tab, vec2(72, 52))
+  wait(1150ms)
+  tab.finger_up()
+  expect drops_of_brine(tab) == 4
+}

@@ -44,7 +44,7 @@ pub fn start_lesson() {
 }
 
 // The student is handed whichever tool the lesson was using, since that's the one that's lit.
-fn take_over() {
+pub fn take_over() {
   if @teacher.take() is some(ended) { @student.tool = ended.hand.tool }
 }
 

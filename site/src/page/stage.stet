@@ -6,7 +6,14 @@ import extra/zoomable/buttons
 import ./bench
 import ./eyepiece { most_zoom }
 
+// How long the second finger of a pinch has to land.
+const pinch_delay = 300ms
+
+// A lone finger that may yet be the first of a pinch, and so hasn't used the tool.
+data Finger { has_waited: Bool = false, has_moved: Bool = false }
+
 var pointers = gestures.Pointers()
+var undecided: Finger? = none
 
 pub view Stage() {
   <div class="stage">
@@ -19,7 +26,7 @@ pub view Stage() {
       on.pointerdown={press(event)}
       on.pointermove={move(event)}
       on.pointerup={lift(event)}
-      on.pointercancel={lift(event)}
+      on.pointercancel={cancel(event)}
       on.wheel.prevent={bench.move_view(gestures.wheel(event, always_zooms: true))}
       on.keydown={press_key(event)}
       on.keyup={if event.key == " " { bench.lift() }}
@@ -40,25 +47,63 @@ pub view Stage() {
   </div>
 }
 
-// A second finger makes it a pinch, and no longer a use of the tool.
+// A mouse or a pen uses the tool at once. A second finger makes it a pinch, and no longer a use of
+// the tool.
 fn press(event: PointerEvent) {
   if event.button != 0 { return }
   @pointers.press(event)
+  @undecided = none
+  bench.take_over()
   bench.point_at(event.x, event.y)
-  if @pointers.count() == 1 { bench.press() } else { bench.lift() }
+  if @pointers.count() > 1 {
+    bench.lift()
+  } else if event.touch {
+    wait_for_pinch()
+  } else {
+    bench.press()
+  }
+}
+
+action wait_for_pinch() {
+  restart if running
+
+  @undecided = Finger {}
+  await sleep(pinch_delay)
+  if @undecided is some(finger) { decide(Finger { ..finger, has_waited: true }) }
+}
+
+// A prick can't be undone, so the needle goes on waiting for as long as the finger rests.
+fn decide(finger: Finger) {
+  if finger.has_waited and (finger.has_moved or bench.student.tool != :needle) {
+    @undecided = none
+    bench.press()
+  } else {
+    @undecided = finger
+  }
 }
 
 fn move(event: PointerEvent) {
-  if @pointers.move(event) is some(motion)
-      and (bench.student.tool == :look or motion.pointer_count > 1) {
-    bench.move_view(motion)
+  motion = @pointers.move(event)
+  if motion is some(moved) and (bench.student.tool == :look or moved.pointer_count > 1) {
+    bench.move_view(moved)
   }
 
   bench.point_at(event.x, event.y)
+  if motion is not none and @undecided is some(finger) {
+    decide(Finger { ..finger, has_moved: true })
+  }
 }
 
+// A finger that's still undecided was a tap.
 fn lift(event: PointerEvent) {
   @pointers.lift(event)
+  if event.touch and @undecided.take() is not none { bench.press() }
+  bench.lift()
+}
+
+fn cancel(event: PointerEvent) {
+  @pointers.cancel(event)
+  @undecided = none
   bench.lift()
 }
 
