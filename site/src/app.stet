@@ -6,14 +6,21 @@ import ./page/gauges { CellGauge, Census }
 import ./page/ledger { Ledger }
 import ./page/stage { Stage }
 import ./page/tray { Tray }
+import ./rules/slide { Slide }
 import ./sim/hand { Hand }
+import ./sim/tissue { Site }
+import ./sim/warmth { Warmth }
 import ./sim/world { World }
 
-// The page changes its world only by a step of a hand or of the world, so their claims cover all
-// that happens to it.
+// The page can't go around the steps whose claims say what's added, what breaks and where a cell
+// soaks.
 claim never uses World.drip except [Hand.step]
-claim never uses World.prick except [Hand.step]
-claim never uses World.warm except [Hand.step]
+claim never uses Warmth.hold_flame except [Hand.step]
+claim never uses Slide.prick except [Hand.step]
+claim never uses Slide.heat_to except [World.step]
+claim never uses Slide.drip except [World.new, World.step]
+claim never uses Slide.mount except [World.new]
+claim never uses Slide.soak except [Site.step]
 
 view Page() {
   var listener = shortcuts.Listener()

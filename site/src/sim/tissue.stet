@@ -52,8 +52,7 @@ pub fn Site.step(edit self, edit slide: Slide, turn: Int) {
   claim is_only_moved(old slide, slide) and spares_others(old slide, slide, @id)
   claim @id == old @id and identical(@chamber, old @chamber)
 
-  // An unbroken cell soaks in each of its own squares every third turn, and nothing else changes
-  // it.
+  // An unbroken cell soaks in each of its own squares every third turn, and never bleeds.
   claim before Slide.soak(_, cell, square) { cell == old @id and old @chamber.squares.has(square) }
   claim if old slide.cells[@id].membrane == :whole {
     every k in 0..@chamber.squares.size {
