@@ -40,7 +40,11 @@ pub fn Hand.press(edit self) {
   @unused_press = @held_stroke()
 }
 
-pub fn Hand.lift(edit self) { @is_down = false }
+pub fn Hand.lift(edit self) {
+  claim not @is_down
+
+  @is_down = false
+}
 
 fn Hand.held_stroke(self) -> Stroke? {
   if @is_down { Stroke { tool: @tool, place: try @place } } else { none }

@@ -20,7 +20,7 @@ pub type World {
   pub readonly paper: Paper,
   pub readonly warmth: Warmth,
   pub readonly specks: List<Speck>,
-  pub readonly steps: Int = 0,
+  pub readonly steps: Size = 0,
   current: Current,
 }
   // Each cell has one site, at the same position in the list.
