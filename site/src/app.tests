@@ -355,6 +355,21 @@ test "a drag moves the view with Look, and with no other tool" {
   expect_view(tab, place => place * 2.0 - vec2(72, 52) - vec2(20, 10))
 }
 
+test "the wheel zooms about the pointer, as far as eight times" {
+  set_time_limit(16m)
+  tab = open_with("Needle")
+  for _ in 0..10 { tab.scroll_by(css("canvas"), 0.0, -500.0) }
+  expect tab.is_disabled("Zoom in") and broken_count(tab) == 0
+
+  for offset in [vec2(0, -6.5), vec2(0, 0), vec2(0, 6.5)] {
+    id = skin.peel(1).find_where(cell => cell.has(vec2(72, 52) + offset))
+      else panic("no cell is there")
+    point_to(tab, vec2(72, 52) + offset * 8.0)
+    wait(200ms)
+    expect tab.texts(css(".cell h2")) == ["Cell {id + 1}"]
+  }
+}
+
 // The first finger lands early, and slides a little.
 test "two fingers zoom about their middle, and neither uses the tool" {
   set_time_limit(16m)
