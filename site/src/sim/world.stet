@@ -123,7 +123,16 @@ pub fn World.step(edit self) {
   specks.drift(edit @specks, @current, @drops, @steps)
   @paper.step(edit @slide)
   @warmth.step()
-  for edit site in @sites {
+  for done, edit site in @sites {
+    // Each cell's membrane is settled in its own turn, and in no other's.
+    invariant every id in done..@sites.size { @slide.cells[id] == old @slide.cells[id] }
+    invariant every id in 0..done {
+      if old @slide.cells[id].membrane == :whole {
+        is_hot = @warmth.scalds(old @sites[id].chamber.squares)
+        @slide.cells[id].membrane == if is_hot { :scalded } else { :whole }
+      }
+    }
+
     @slide.heat_to(site.id, @warmth.hottest(site.chamber.squares))
     site.step(edit @slide, @steps)
   }
