@@ -1,3 +1,7 @@
+import shading { vec2 }
+import ./drop { Solution }
+import ./world { World }
+
 fn Outline.settle(edit self, coverage: F32) {
   from = @coverage()
   for step in 0..120 {
@@ -44,4 +48,14 @@ test "the end that's squeezed harder pulls away from its wall" {
   }
 
   expect polygon.center(from_left.beads).x > polygon.center(from_right.beads).x + 0.5
+}
+
+// The paper draws it to the right, so its left front stands across some cells for a long while.
+test "no outline tangles at the front of the strongest brine" {
+  var world = World(1)
+  for _ in 0..80 {
+    world.drip(vec2(72, 4), Solution { liquid: :brine, millimolar: 1000 })
+    for _ in 0..10 { world.step() }
+    expect world.sites.count(site => site.outline.is_tangled()) == 0
+  }
 }
