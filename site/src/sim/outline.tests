@@ -1,4 +1,4 @@
-import shading { vec2 }
+import shading { direction, vec2 }
 import ./drop { Solution }
 import ./world { World }
 
@@ -57,5 +57,31 @@ test "no outline tangles at the front of the strongest brine" {
     world.drip(vec2(72, 4), Solution { liquid: :brine, millimolar: 1000 })
     for _ in 0..10 { world.step() }
     expect world.sites.count(site => site.outline.is_tangled()) == 0
+  }
+}
+
+// A front is as sharp as can be, and may squeeze twice as hard as the strongest brine does.
+test "an outline follows its sap without tangling, whatever fronts cross it" (
+  number: u8,
+  seed: u16,
+) {
+  chambers = skin.peel(number)
+  for id in Int(seed) % 8..chambers.size by 8 {
+    var outline = Outline(chambers[id], id * 100), from: F32 = 1
+    for front in 0..4 {
+      luck = List.filled_by(4, k => random(((Int(seed) * 100 + id) * 4 + front) * 4 + k))
+      (way, offset) = (direction(luck[0] * 6.28), luck[1] * 12.0 - 6.0)
+      (squeeze, coverage) = (luck[2] * 0.6, 0.12 + luck[3] * 0.85)
+      for step in 1..=150 {
+        outline.step(
+          shading.mix(from, coverage, min(F32(step) / 60.0, 1.0)),
+          place => if (place - chambers[id].center).dot(way) > offset { squeeze } else { 0.0 },
+        )
+        if step % 15 == 0 { expect not outline.is_tangled() }
+      }
+
+      expect (outline.coverage() - coverage).abs() < 0.02
+      from = coverage
+    }
   }
 }
