@@ -16,6 +16,10 @@ const relaxations = 2
 // A weak pull toward a smaller copy of the wall keeps the ring from pinching in two.
 const skeleton = 0.015
 
+// How much harder the bath may press on one part of the ring than on another. Much more than this
+// would flatten that part.
+const most_squeeze = 0.05
+
 // A place on the wall, and how hard it holds on to its bead. The few that hold hard leave a
 // shrunken cell scalloped, with threads of membrane stretched back to the wall.
 pub data Anchor { place: Vec2, grip: F32 }
@@ -55,18 +59,28 @@ pub fn Outline.coverage(self) -> F32 { polygon.area(@beads) / @room }
 pub fn Outline.step(edit self, coverage: F32, squeeze: fn(Vec2) -> F32) {
   @hold = clamp(@hold + if coverage < 0.8 { -0.0007 } else { 0.01 }, 0.3, 1)
   (scale, squeezes) = (coverage.sqrt(), @beads.map(bead => squeeze(bead)))
+  least = squeezes.min() else panic("a ring has beads")
   for _ in 0..relaxations {
     shortfall = (coverage - @coverage()) * @room / polygon.perimeter(@beads)
     @pressure = clamp(@pressure + shortfall * 0.1, -most_pressure, most_pressure)
     push = @pressure + shortfall * 0.5
-    @beads = List.filled_by(bead_count, k => @confined(@pulled(k, push - squeezes[k], scale)))
+    @beads = List.filled_by(bead_count, k => {
+      @confined(@pulled(k, push - min(squeezes[k] - least, most_squeeze), scale))
+    })
   }
 }
 
 // Where a bead is moved to by its neighbors, the sap, the cell's skeleton and its anchor.
 fn Outline.pulled(self, k: Int, push: F32, scale: F32) -> Vec2 {
   (before, after, anchor) = (polygon.previous(@beads, k), polygon.next(@beads, k), @anchors[k])
-  outward = (before - after).perpendicular() * 0.5
+
+  // Suction draws a bead toward the center. If it drew each side straight in, two could cross.
+  outward = if push > 0.0 {
+    (before - after).perpendicular() * 0.5
+  } else {
+    (@beads[k] - @center) * 0.1
+  }
+
   taut = @beads[k].mix(before.mix(after, 0.5), tension) + outward * push
   bead = taut.mix(@center.mix(anchor.place, scale), skeleton)
 
