@@ -1,0 +1,25 @@
+import test_tabs { open_tab }
+import ../rules/cell { Cell }
+import ../sim/world { World }
+
+with test_tabs
+
+// Each place where the slider can stop, in millimoles a liter.
+fn strengths() -> List<Int> {
+  tab = open_tab("/")
+  [low, high, step] = ["min", "max", "step"].filter_map(
+    name => tab.attribute("Strength", name)?.to_int()
+  ) else panic("the slider has no range")
+  List.filled_by((high - low) / step + 1, k => low + k * step)
+}
+
+// A limp cell's wall is slack, so its sap is just as strong as the bath.
+fn settles_limp(cell: Cell, milliosmoles: Int) -> Bool {
+  water = cell.sap.sugar * 55_500 / milliosmoles
+  cell.capacity * 9 / 10 <= water <= cell.capacity
+}
+
+test "some strength of syrup leaves the first slide's cells limp" {
+  stops = strengths()
+  expect World(1).slide.cells.count(cell => not stops.any(stop => settles_limp(cell, stop))) == 0
+}
