@@ -23,3 +23,12 @@ test "some strength of syrup leaves the first slide's cells limp" {
   stops = strengths()
   expect World(1).slide.cells.count(cell => not stops.any(stop => settles_limp(cell, stop))) == 0
 }
+
+test "every cell of a hundred slides can be left limp, by syrup and by brine" {
+  (stops, ions) = (strengths(), each(1, 2))
+  for number in 1..=100 {
+    for cell in World(number).slide.cells {
+      expect stops.any(stop => settles_limp(cell, stop * ions))
+    }
+  }
+}
