@@ -52,7 +52,7 @@ pub view Tray() {
         aria-label="Strength"
         min="50"
         max="1000"
-        step="50"
+        step="10"
         disabled={@held is not :brine | :syrup}
         value={bench.student.millimolar}
         on.input={bench.set_strength(value)}

@@ -19,11 +19,6 @@ fn settles_limp(cell: Cell, milliosmoles: Int) -> Bool {
   cell.capacity * 9 / 10 <= water <= cell.capacity
 }
 
-test "some strength of syrup leaves the first slide's cells limp" {
-  stops = strengths()
-  expect World(1).slide.cells.count(cell => not stops.any(stop => settles_limp(cell, stop))) == 0
-}
-
 test "every cell of a hundred slides can be left limp, by syrup and by brine" {
   (stops, ions) = (strengths(), each(1, 2))
   for number in 1..=100 {
