@@ -237,6 +237,25 @@ test "the ledger finds salt and a broken cell's sap in the bath and on the paper
   }
 }
 
+fn ledger_rows(tab: BrowserTab) -> List<Text> {
+  tab.click("Ledger")
+  rows = tab.texts(css("tbody tr"))
+  tab.click("Close")
+  rows
+}
+
+// A drop of brine pours this much salt in each of its ten steps.
+const salt_per_step = 3_117_556
+
+test "the ledger of a slide that's paused in mid-drop has all that was poured" {
+  set_time_limit(16m)
+  tab = open_with("Brine")
+  hold(tab, vec2(72, 52), 300ms)
+  tab.click("Pause")
+  wait(200ms)
+  expect figures_in(ledger_rows(tab)[1])[0] == 9 * salt_per_step
+}
+
 test "the lesson drips by itself, waits while it's paused, and stops when the student takes over" {
   set_time_limit(16m)
   tab = open_microscope()
@@ -332,10 +351,7 @@ fn broken_count(tab: BrowserTab) -> Int {
 // Each has a little over 31 million units of salt.
 fn drops_of_brine(tab: BrowserTab) -> Int {
   wait(700ms)
-  tab.click("Ledger")
-  salt = figures_in(tab.texts(css("tbody tr"))[1])[0]
-  tab.click("Close")
-  salt.ceil_div(32_000_000)
+  figures_in(ledger_rows(tab)[1])[0].ceil_div(32_000_000)
 }
 
 test "a drag moves the view with Look, and with no other tool" {
