@@ -256,6 +256,33 @@ test "the ledger of a slide that's paused in mid-drop has all that was poured" {
   expect figures_in(ledger_rows(tab)[1])[0] == 9 * salt_per_step
 }
 
+// Pointing at another cell and back has everything read afresh.
+test "after a pause at any step, every figure is that step's" {
+  set_time_limit(16m)
+  tab = open_with("Brine")
+  tab.set_frame_rate(30)
+  (watched, other) = (chamber_near(vec2(72, 52)).center, chamber_near(vec2(30, 30)).center)
+  hold(tab, watched, 100ms)
+
+  var salt = List<Int>()
+  for _ in 0..6 {
+    tab.press_in("Pause", "enter")
+    wait(100ms)
+    (panel, rows) = (tab.texts(css(".cell, .census")), ledger_rows(tab))
+    salt.push(figures_in(rows[1])[0])
+    for place in [other, watched] {
+      point_to(tab, place)
+      wait(100ms)
+    }
+
+    expect tab.texts(css(".cell, .census")) == panel and ledger_rows(tab) == rows
+    tab.press_in("Resume", "enter")
+    wait(34ms)
+  }
+
+  for k in 1..6 { expect 0 < salt[k] - salt[k - 1] < salt_per_step * 3 / 2 }
+}
+
 test "the lesson drips by itself, waits while it's paused, and stops when the student takes over" {
   set_time_limit(16m)
   tab = open_microscope()
