@@ -124,7 +124,9 @@ task play {
       steps_due -= 1.0
     }
 
-    if @student.place is some(place) and notes.watch(world, place) { take_readings(world, notes) }
+    // A pause may come between two readings.
+    has_turned = @student.place is some(place) and notes.watch(world, place)
+    if has_turned or @is_paused { take_readings(world, notes) }
     show(canvas, world, notes.watched)
   }
 }
