@@ -413,6 +413,24 @@ test "the wheel zooms about the pointer, as far as eight times" {
   }
 }
 
+test "the cell that the keys prick on a zoomed slide is in view" {
+  set_time_limit(16m)
+  tab = open_with("Needle")
+  for _ in 0..2 { tab.press_in("Zoom in", "enter") }
+  for _ in 0..13 { tab.press_in(css("canvas"), "left") }
+  tab.press("space")
+  expect broken_count(tab) == 1
+
+  var seen = List<Text>()
+  for x in 0..=144 by 24 {
+    point_to(tab, vec2(F32(144 - x), 52))
+    wait(100ms)
+    seen += tab.texts(css(".cell .condition"))
+  }
+
+  expect seen.has("Broken") and seen.has("Turgid")
+}
+
 // The first finger lands early, and slides a little.
 test "two fingers zoom about their middle, and neither uses the tool" {
   set_time_limit(16m)
