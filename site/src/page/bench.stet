@@ -75,7 +75,7 @@ pub fn point_at(x: F64, y: F64) { @student.place = @viewer.place_at(x, y) }
 
 pub fn nudge(by: Vec2) {
   take_over()
-  @student.place = ((@student.place else grid.middle) + by).max(Vec2.zero()).min(grid.size)
+  @student.place = @viewer.nudge(@student.place, by)
 }
 
 pub fn press() {

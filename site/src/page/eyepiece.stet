@@ -36,6 +36,11 @@ pub fn Eyepiece.follow(edit self, motion: Motion) {
   @zoom.follow(motion, across, down, most_zoom)
 }
 
+// Where a key takes the tool.
+pub fn Eyepiece.nudge(edit self, from: Vec2?, by: Vec2) -> Vec2 {
+  ((from else grid.middle) + by).max(Vec2.zero()).min(grid.size)
+}
+
 // Goes a small part of the way to a view of a place.
 pub fn Eyepiece.glide_toward(edit self, place: Vec2, scale: F64) {
   goal = ((place + margin) / picture).to_f64()

@@ -5,3 +5,32 @@ test "the whole coverslip shows, with square squares, in a canvas of any shape" 
   expect camera.size.x > grid.size.x and camera.size.y > grid.size.y
   expect (camera.size.x / camera.size.y - F32(width / height)).abs() < 0.001
 }
+
+test "a key leaves the tool in sight, and moves the view only if it's near the edge" (seed: u16) {
+  luck = List.filled_by(7, k => F64(shading.random(Int(seed) * 7 + k)))
+  var viewer = Eyepiece {
+    width: 200.0 + luck[0] * 1800.0,
+    height: 200.0 + luck[1] * 1000.0,
+    zoom: Zoom(1.0 + luck[2] * 7.0, luck[3], luck[4]),
+  }
+
+  var place: Vec2? = if seed % 2 == 0 { none } else { vec2(F32(luck[5]), F32(luck[6])) * grid.size }
+  for by in [vec2(0, 0), vec2(-4, 0), vec2(0, -4), vec2(4, 0), vec2(0, 4)] {
+    for _ in 0..36 {
+      before = viewer.camera()
+      moved = viewer.nudge(place, by)
+      expect inset(viewer.camera(), moved) > 0.02
+      expect (viewer.camera().size - before.size).length() < 0.001
+      if inset(before, moved) > 0.2 { expect viewer.camera() == before }
+      place = moved
+    }
+  }
+
+  expect place == grid.size
+}
+
+// How far a place is from the nearest edge of a view, as a part of its width or its height.
+fn inset(camera: Camera2d, place: Vec2) -> F32 {
+  from_middle = ((place - camera.top_left) / camera.size - 0.5).abs()
+  0.5 - max(from_middle.x, from_middle.y)
+}
