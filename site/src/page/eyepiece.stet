@@ -36,9 +36,17 @@ pub fn Eyepiece.follow(edit self, motion: Motion) {
   @zoom.follow(motion, across, down, most_zoom)
 }
 
-// Where a key takes the tool.
+// Where a key takes the tool. The view goes along, to keep the tool away from its edges.
 pub fn Eyepiece.nudge(edit self, from: Vec2?, by: Vec2) -> Vec2 {
-  ((from else grid.middle) + by).max(Vec2.zero()).min(grid.size)
+  Camera2d { top_left, size } = @camera()
+  place = ((from else (top_left + size / 2.0)) + by).max(Vec2.zero()).min(grid.size)
+  in_sight = place.max(top_left + size * 0.15).min(top_left + size * 0.85)
+  shift = ((in_sight - place) / size).to_f64()
+  if in_sight != place {
+    @follow(Motion { x: 0.0, y: 0.0, dx: shift.x * @width, dy: shift.y * @height })
+  }
+
+  place
 }
 
 // Goes a small part of the way to a view of a place.
