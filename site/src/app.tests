@@ -493,3 +493,28 @@ test "one finger lets a drop fall by a tap, and more by holding" {
   tab.finger_up()
   expect drops_of_brine(tab) == 4
 }
+
+test "a Space that's held to drip doesn't prick when the needle is picked up" {
+  set_time_limit(16m)
+  tab = open_with("Brine")
+  tab.focus(css("canvas"))
+  tab.key_down("space")
+  wait(200ms)
+  tab.press("4")
+  tab.key_repeat("space")
+  expect broken_count(tab) == 0
+}
+
+test "a click while the GPU is away doesn't prick the next slide" {
+  set_time_limit(16m)
+  tab = open_with("Needle")
+  tab.lose_gpu(missing_for: 1s)
+  wait(200ms)
+  hold(tab, vec2(72, 52), 100ms)
+  tab.click("Fresh slide")
+  wait(3s)
+  expect broken_count(tab) == 0
+
+  hold(tab, vec2(72, 52), 100ms)
+  expect broken_count(tab) == 1
+}
