@@ -518,3 +518,57 @@ test "a click while the GPU is away doesn't prick the next slide" {
   hold(tab, vec2(72, 52), 100ms)
   expect broken_count(tab) == 1
 }
+
+type Device = mouse | finger | keys
+
+fn Device.press(self, tab: BrowserTab) {
+  point_to(tab, vec2(72, 52))
+  tab.focus(css("canvas"))
+  match self {
+    :mouse => tab.pointer_down()
+    :finger => finger_down(tab, vec2(72, 52))
+    :keys => tab.key_down("space")
+  }
+}
+
+fn Device.move_and_lift(self, tab: BrowserTab) {
+  tab.focus(css("canvas"))
+  match self {
+    :mouse => {
+      point_to(tab, vec2(72, 70))
+      tab.pointer_up()
+    }
+    :finger => {
+      finger_move(tab, vec2(72, 70))
+      tab.finger_up()
+    }
+    :keys => {
+      tab.key_repeat("space")
+      tab.press("down")
+      tab.key_up("space")
+    }
+  }
+}
+
+test "any press ends when the tool or the slide is changed" {
+  set_time_limit(16m)
+  (tab, device) = (open_with("Water"), each(Device.mouse, Device.finger, Device.keys))
+  for lingering in [0ms, 400ms] {
+    tab.click("Water")
+    device.press(tab)
+    tab.press("4")
+    wait(lingering)
+    device.move_and_lift(tab)
+    expect broken_count(tab) == 0
+
+    device.press(tab)
+    tab.press_in("Fresh slide", "enter")
+    wait(lingering)
+    device.move_and_lift(tab)
+    expect broken_count(tab) == 0
+  }
+
+  device.press(tab)
+  device.move_and_lift(tab)
+  expect broken_count(tab) > 0
+}
