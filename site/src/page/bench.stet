@@ -26,8 +26,8 @@ pub var reading: Reading? = none
 
 // How full the watched cell has been, oldest first.
 pub var history: List<Int> = []
+pub var slide_number = 1
 var screen: HTMLCanvasElement? = none
-var slide_number = 1
 var teacher: Lesson? = Lesson()
 
 // The hand that's on the slide.
@@ -63,6 +63,7 @@ pub fn toggle_pause() { @is_paused = not @is_paused }
 
 pub fn mount_fresh_slide() {
   @slide_number += 1
+  @student.withdraw()
   if @teacher is not none { @teacher = Lesson() }
 }
 
@@ -78,8 +79,10 @@ pub fn nudge(by: Vec2) {
   @student.place = @viewer.nudge(@student.place, by)
 }
 
+// Without a GPU the slide isn't drawn, so nobody could have aimed.
 pub fn press() {
   take_over()
+  if @has_gpu != true { return }
   if @student.tool != :look { @is_paused = false }
   @student.press()
 }

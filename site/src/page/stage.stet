@@ -3,6 +3,7 @@ import browser
 import shading { vec2 }
 import extra/gestures { Motion }
 import extra/zoomable/buttons
+import ../sim/hand { Tool }
 import ./bench
 import ./eyepiece { most_zoom }
 
@@ -10,7 +11,7 @@ import ./eyepiece { most_zoom }
 const pinch_delay = 300ms
 
 // A lone finger that may yet be the first of a pinch, and so hasn't used the tool.
-data Finger { has_waited: Bool = false, has_moved: Bool = false }
+data Finger { tool: Tool, slide_number: Int, has_waited: Bool = false, has_moved: Bool = false }
 
 var pointers = gestures.Pointers()
 var undecided: Finger? = none
@@ -67,19 +68,25 @@ fn press(event: PointerEvent) {
 action wait_for_pinch() {
   restart if running
 
-  @undecided = Finger {}
+  @undecided = Finger { tool: bench.student.tool, slide_number: bench.slide_number }
   await sleep(pinch_delay)
   if @undecided is some(finger) { decide(Finger { ..finger, has_waited: true }) }
 }
 
 // A prick can't be undone, so the needle goes on waiting for as long as the finger rests.
 fn decide(finger: Finger) {
-  if finger.has_waited and (finger.has_moved or bench.student.tool != :needle) {
+  if finger.has_waited and (finger.has_moved or finger.tool != :needle) {
     @undecided = none
-    bench.press()
+    use_tool(finger)
   } else {
     @undecided = finger
   }
+}
+
+// A finger doesn't use a tool that was picked up after it landed, or touch a later slide.
+fn use_tool(finger: Finger) {
+  if finger.tool != bench.student.tool or finger.slide_number != bench.slide_number { return }
+  bench.press()
 }
 
 fn move(event: PointerEvent) {
@@ -97,7 +104,7 @@ fn move(event: PointerEvent) {
 // A finger that's still undecided was a tap.
 fn lift(event: PointerEvent) {
   @pointers.lift(event)
-  if event.touch and @undecided.take() is not none { bench.press() }
+  if event.touch and @undecided.take() is some(finger) { use_tool(finger) }
   bench.lift()
 }
 
@@ -113,7 +120,7 @@ fn press_key(event: KeyEvent) {
     "ArrowRight" => bench.nudge(vec2(4, 0))
     "ArrowUp" => bench.nudge(vec2(0, -4))
     "ArrowDown" => bench.nudge(vec2(0, 4))
-    " " => if not bench.student.is_down {
+    " " => if not event.repeat and not bench.student.is_down {
       bench.nudge(vec2(0, 0))
       bench.press()
     }

@@ -46,6 +46,13 @@ pub fn Hand.lift(edit self) {
   @is_down = false
 }
 
+// Lifts the hand, and forgets a press that hasn't been used yet.
+pub fn Hand.withdraw(edit self) {
+  claim not @is_down and @next_tool() == :look
+
+  (@is_down, @unused_press) = (false, none)
+}
+
 fn Hand.held_stroke(self) -> Stroke? {
   if @is_down { Stroke { tool: @tool, place: try @place } } else { none }
 }
