@@ -572,3 +572,19 @@ test "any press ends when the tool or the slide is changed" {
   device.move_and_lift(tab)
   expect broken_count(tab) > 0
 }
+
+test "a quick scratch breaks every cell that it crosses, by the mouse or by a finger" {
+  set_time_limit(16m)
+  tab = open_with("Needle")
+  (from, to) = (vec2(70, 20), vec2(70, 80))
+  if each(Device.mouse, Device.finger) == :mouse {
+    drag(tab, from, to)
+  } else {
+    finger_down(tab, from)
+    finger_move(tab, to)
+    tab.finger_up()
+  }
+
+  line = List.filled_by(601, k => from.mix(to, F32(k) / 600.0))
+  expect broken_count(tab) == skin.peel(1).count(cell => line.any(place => cell.has(place)))
+}
