@@ -72,11 +72,11 @@ pub fn move_view(motion: Motion) {
   @viewer.follow(motion)
 }
 
-pub fn point_at(x: F64, y: F64) { @student.place = @viewer.place_at(x, y) }
+pub fn point_at(x: F64, y: F64) { @student.move_to(@viewer.place_at(x, y)) }
 
 pub fn nudge(by: Vec2) {
   take_over()
-  @student.place = @viewer.nudge(@student.place, by)
+  @student.move_to(@viewer.nudge(@student.place, by))
 }
 
 // Without a GPU the slide isn't drawn, so nobody could have aimed.

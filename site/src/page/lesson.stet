@@ -92,7 +92,7 @@ pub fn Lesson.step(edit self, edit world: World) {
   scene = @scene() else return
   @steps += 1
   @hand.tool = scene.tool
-  @hand.place = (@hand.place else vec2(-10, 0)).mix(scene.place, 0.12)
+  @hand.move_to((@hand.place else vec2(-10, 0)).mix(scene.place, 0.12))
 
   worked = @steps - reaching_steps
   if worked == 0 { @hand.press() }

@@ -22,7 +22,7 @@ data Stroke { tool: Tool, place: Vec2 }
 pub type Hand {
   pub tool: Tool = :brine,
   pub millimolar: Size = 600,
-  pub place: Vec2? = none,
+  pub readonly place: Vec2? = none,
   pub readonly is_down: Bool = false,
   pub readonly steps_held: Size = 0,
   unused_press: Stroke? = none,
@@ -39,6 +39,8 @@ pub fn Hand.press(edit self) {
   (@is_down, @steps_held) = (true, 0)
   @unused_press = @held_stroke()
 }
+
+pub fn Hand.move_to(edit self, place: Vec2) { @place = place }
 
 pub fn Hand.lift(edit self) {
   claim not @is_down
