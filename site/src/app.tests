@@ -588,3 +588,12 @@ test "a quick scratch breaks every cell that it crosses, by the mouse or by a fi
   line = List.filled_by(601, k => from.mix(to, F32(k) / 600.0))
   expect broken_count(tab) == skin.peel(1).count(cell => line.any(place => cell.has(place)))
 }
+
+test "a needle that's down isn't dragged to a hovering mouse or to a finger that lands" {
+  set_time_limit(16m)
+  tab = open_with("Needle")
+  Device.keys.press(tab)
+  point_to(tab, vec2(30, 30))
+  finger_down(tab, vec2(110, 80))
+  expect broken_count(tab) == 1
+}

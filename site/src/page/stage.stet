@@ -10,8 +10,9 @@ import ./eyepiece { most_zoom }
 // How long the second finger of a pinch has to land.
 const pinch_delay = 300ms
 
-// A lone finger that may yet be the first of a pinch, and so hasn't used the tool.
-data Finger { tool: Tool, slide_number: Int, has_waited: Bool = false, has_moved: Bool = false }
+// A lone finger that may yet be the first of a pinch, and so hasn't used the tool. `trail` has the
+// pixels where it's been.
+data Finger { tool: Tool, slide_number: Int, trail: List<(F64, F64)>, has_waited: Bool = false }
 
 var pointers = gestures.Pointers()
 var undecided: Finger? = none
@@ -55,27 +56,28 @@ fn press(event: PointerEvent) {
   @pointers.press(event)
   @undecided = none
   bench.take_over()
+  bench.lift()
   bench.point_at(event.x, event.y)
-  if @pointers.count() > 1 {
-    bench.lift()
-  } else if event.touch {
-    wait_for_pinch()
-  } else {
-    bench.press()
-  }
+  if @pointers.count() > 1 { return }
+  if event.touch { wait_for_pinch(event.x, event.y) } else { bench.press() }
 }
 
-action wait_for_pinch() {
+action wait_for_pinch(x: F64, y: F64) {
   restart if running
 
-  @undecided = Finger { tool: bench.student.tool, slide_number: bench.slide_number }
+  @undecided = Finger {
+    tool: bench.student.tool,
+    slide_number: bench.slide_number,
+    trail: [(x, y)],
+  }
+
   await sleep(pinch_delay)
   if @undecided is some(finger) { decide(Finger { ..finger, has_waited: true }) }
 }
 
 // A prick can't be undone, so the needle goes on waiting for as long as the finger rests.
 fn decide(finger: Finger) {
-  if finger.has_waited and (finger.has_moved or finger.tool != :needle) {
+  if finger.has_waited and (finger.trail.size > 1 or finger.tool != :needle) {
     @undecided = none
     use_tool(finger)
   } else {
@@ -86,18 +88,24 @@ fn decide(finger: Finger) {
 // A finger doesn't use a tool that was picked up after it landed, or touch a later slide.
 fn use_tool(finger: Finger) {
   if finger.tool != bench.student.tool or finger.slide_number != bench.slide_number { return }
-  bench.press()
+  for k, (x, y) in finger.trail {
+    bench.point_at(x, y)
+    if k == 0 { bench.press() }
+  }
 }
 
 fn move(event: PointerEvent) {
   motion = @pointers.move(event)
+
+  // A mouse that only hovers mustn't drag a needle that a key or a finger is holding down.
+  if motion is none and bench.student.is_down { return }
   if motion is some(moved) and (bench.student.tool == :look or moved.pointer_count > 1) {
     bench.move_view(moved)
   }
 
   bench.point_at(event.x, event.y)
   if motion is not none and @undecided is some(finger) {
-    decide(Finger { ..finger, has_moved: true })
+    decide(Finger { ..finger, trail: finger.trail + [(event.x, event.y)] })
   }
 }
 

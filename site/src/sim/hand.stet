@@ -6,6 +6,9 @@ import ./world { World }
 
 pub const steps_between_drops = 10
 
+// A scratch is a line of pricks, which are closer together than a wall is thick.
+const pricks_per_square = 4.0
+
 pub table Tool | liquid: Liquid? {
   brine        | :brine
   syrup        | :syrup
@@ -18,7 +21,8 @@ pub table Tool | liquid: Liquid? {
 // One use of a tool.
 data Stroke { tool: Tool, place: Vec2 }
 
-// `place` is none while the hand is away from the slide.
+// `place` is none until the hand first comes to the slide. `scratch` is everywhere that the needle
+// has been pressed or dragged since the last step.
 pub type Hand {
   pub tool: Tool = :brine,
   pub millimolar: Size = 600,
@@ -26,33 +30,63 @@ pub type Hand {
   pub readonly is_down: Bool = false,
   pub readonly steps_held: Size = 0,
   unused_press: Stroke? = none,
+  scratch: List<Vec2> = [],
 }
 
-pub fn Hand.new() -> Hand { Hand {} }
+pub fn Hand.new() -> Hand {
+  claim result.is_idle() and not result.is_down
+
+  Hand {}
+}
 
 // A press counts even if it's let go before the next step, which may be a long way off if the slide
 // is paused. So it keeps the tool and the place that it was made with.
 pub fn Hand.press(edit self) {
   claim @next_tool() == if @place is none { Tool.look } else { @tool }
   claim identical(@next_place(), @place)
+  claim if @tool == :needle and @place is some(place) {
+    identical(@scratch[..], old @scratch + [place])
+  } else {
+    identical(@scratch, old @scratch)
+  }
 
   (@is_down, @steps_held) = (true, 0)
   @unused_press = @held_stroke()
+  if @tool == :needle and @place is some(place) { @scratch.push(place) }
 }
 
-pub fn Hand.move_to(edit self, place: Vec2) { @place = place }
+pub fn Hand.move_to(edit self, place: Vec2) {
+  claim identical(self, Hand { ..old self, place, scratch: @scratch })
+  claim if @is_down and @tool == :needle and old @place is some(from) {
+    identical(@scratch[..], old @scratch + places_between(from, place) + [place])
+  } else {
+    identical(@scratch, old @scratch)
+  }
+
+  if @is_down and @tool == :needle and @place is some(from) {
+    @scratch += places_between(from, place)
+    @scratch.push(place)
+  }
+
+  @place = place
+}
+
+fn places_between(from: Vec2, to: Vec2) -> List<Vec2> {
+  count = ((to - from).length() * pricks_per_square).ceil().to_int_clamped()
+  List.filled_by(count, k => from.mix(to, (F32(k) + 0.5) / F32(count)))
+}
 
 pub fn Hand.lift(edit self) {
-  claim not @is_down
+  claim identical(self, Hand { ..old self, is_down: false })
 
   @is_down = false
 }
 
 // Lifts the hand, and forgets a press that hasn't been used yet.
 pub fn Hand.withdraw(edit self) {
-  claim not @is_down and @next_tool() == :look
+  claim not @is_down and @is_idle()
 
-  (@is_down, @unused_press) = (false, none)
+  (@is_down, @unused_press, @scratch) = (false, none, [])
 }
 
 fn Hand.held_stroke(self) -> Stroke? {
@@ -68,12 +102,14 @@ spec fn Hand.next_place(self) -> Vec2? {
   if @unused_press is some(press) { press.place } else { @place }
 }
 
+spec fn Hand.is_idle(self) -> Bool { @next_tool() == :look and @scratch.is_empty() }
+
 pub fn Hand.step(edit self, edit world: World) {
   spec used = old @next_tool()
 
   // Looking changes nothing, and a press that's been let go counts only once.
-  claim if used == :look { identical(world, old world) }
-  claim @tool == old @tool and (old @is_down or @next_tool() == :look)
+  claim if old @is_idle() { identical(world, old world) }
+  claim @tool == old @tool and @scratch.is_empty() and (old @is_down or @is_idle())
 
   // No tool adds or moves a unit by itself. That's left to the world's step.
   claim world.slide.supplied == old world.slide.supplied
@@ -83,16 +119,17 @@ pub fn Hand.step(edit self, edit world: World) {
     world.slide.cells[id].sap == old world.slide.cells[id].sap
   }
 
-  // The needle breaks the cell that it's in, and no other cell breaks.
+  // The needle breaks each cell that it's been in, and no other cell breaks.
   claim every id in 0..world.slide.cells.size {
     if old world.slide.cells[id].membrane == :whole {
-      is_hit =
-        used == :needle and old @next_place() is some(place) and old world.cell_at(place) == id
+      is_hit = any place in old @scratch { old world.cell_at(place) == id }
       world.slide.cells[id].membrane == if is_hit { :pricked } else { :whole }
     }
   }
 
-  claim if old world.is_unharmed() and used != :needle and used != :flame { world.is_unharmed() }
+  claim if old world.is_unharmed() and old @scratch.is_empty() and used != :flame {
+    world.is_unharmed()
+  }
 
   // Only the flame warms the glass, and only a pipette lets a drop fall, of what it holds.
   claim if used != :flame { identical(world.warmth, old world.warmth) }
@@ -104,12 +141,27 @@ pub fn Hand.step(edit self, edit world: World) {
     identical(world.drops, old world.drops)
   }
 
+  for done, place in replace(edit @scratch, []) {
+    invariant world.sites.size == old world.sites.size and every id in 0..world.sites.size {
+      identical(world.sites[id].chamber, old world.sites[id].chamber)
+    }
+
+    invariant every id in 0..world.slide.cells.size {
+      if old world.slide.cells[id].membrane == :whole {
+        is_hit = any earlier in (old @scratch)[..done] { old world.cell_at(earlier) == id }
+        world.slide.cells[id].membrane == if is_hit { :pricked } else { :whole }
+      }
+    }
+
+    prove world.cell_at(place) == (old world).cell_at(place)
+    world.prick(place)
+  }
+
   Stroke { tool, place } = (@unused_press.take() else @held_stroke()) else return
   if tool.liquid is some(liquid) and @steps_held % steps_between_drops == 0 {
     world.drip(place, Solution { liquid, millimolar: @millimolar })
   }
 
-  if tool == :needle { world.prick(place) }
   if tool == :flame { world.warm(place) }
   @steps_held += 1
 }
