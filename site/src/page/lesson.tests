@@ -30,3 +30,14 @@ test "the lesson shows what its captions say" {
   expect count(world, :broken) > 1 and world.slide.blotted.pigment > world.slide.in_bath().pigment
   expect lesson.scene() is none
 }
+
+// Only the hand is stepped, since nothing else decides what's pricked.
+fn pricked_on(number: Int) -> Int {
+  var lesson = Lesson(), world = World(number)
+  while lesson.scenes_done < 6 { lesson.step(edit world) }
+  count(world, :broken)
+}
+
+test "the lesson pricks one cell, though its place is just past a wall" {
+  expect pricked_on(73) == 1
+}
