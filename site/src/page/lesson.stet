@@ -92,9 +92,10 @@ pub fn Lesson.step(edit self, edit world: World) {
   scene = @scene() else return
   @steps += 1
   @hand.tool = scene.tool
-  @hand.move_to((@hand.place else vec2(-10, 0)).mix(scene.place, 0.12))
-
   worked = @steps - reaching_steps
+  from = @hand.place else vec2(-10, 0)
+  @hand.move_to(if worked < 0 { from.mix(scene.place, 0.12) } else { scene.place })
+
   if worked == 0 { @hand.press() }
   if worked == scene.working * steps_per_second { @hand.lift() }
   @hand.step(edit world)

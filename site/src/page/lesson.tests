@@ -38,10 +38,6 @@ fn pricked_on(number: Int) -> Int {
   count(world, :broken)
 }
 
-test "the lesson pricks one cell, though its place is just past a wall" {
-  expect pricked_on(73) == 1
-}
-
 test "the lesson pricks one cell on each slide of a school day" {
   set_time_limit(3m)
   expect List.filled_by(250, k => k + 1).filter(number => pricked_on(number) != 1) == []
