@@ -3,6 +3,7 @@ import shading { Vec2 }
 import ../rules/slide { has_same_cells }
 import ./drop { Liquid, Solution }
 import ./world { World }
+import ./warmth { Warmth }
 
 pub const steps_between_drops = 10
 
@@ -43,7 +44,7 @@ pub fn Hand.new() -> Hand {
 // is paused. So it keeps the tool and the place that it was made with.
 pub fn Hand.press(edit self) {
   claim @next_tool() == if @place is none { Tool.look } else { @tool }
-  claim identical(@next_place(), @place)
+  claim identical(@next_place(), @place) and @is_down and @steps_held == 0
   claim if @tool == :needle and @place is some(place) {
     identical(@scratch[..], old @scratch + [place])
   } else {
@@ -132,14 +133,25 @@ pub fn Hand.step(edit self, edit world: World) {
   }
 
   // Only the flame warms the glass, and only a pipette lets a drop fall, of what it holds.
-  claim if used != :flame { identical(world.warmth, old world.warmth) }
+  claim if used == :flame {
+    Warmth.hold_flame called
+  } else {
+    identical(world.warmth, old world.warmth)
+  }
+
   claim if used.liquid is some(liquid) and old @steps_held % 10 == 0 {
     world.drops.size == old world.drops.size + 1
       and identical(world.drops[..old world.drops.size], old world.drops[..])
       and world.drops.last()?.solution == Solution { liquid, millimolar: @millimolar }
+      and world.drops.last()?.age == 0
   } else {
     identical(world.drops, old world.drops)
   }
+
+  // Each is used where the hand is, and a held pipette drips at every tenth step.
+  claim before World.drip(_, place, _) { identical(some(place), old @next_place()) }
+  claim before Warmth.hold_flame(_, place) { identical(some(place), old @next_place()) }
+  claim @is_down == old @is_down and (used == :look or @steps_held == old @steps_held + 1)
 
   for done, place in replace(edit @scratch, []) {
     invariant world.sites.size == old world.sites.size and every id in 0..world.sites.size {
