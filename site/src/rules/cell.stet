@@ -111,7 +111,7 @@ spec fn net_pull(cell: Cell, bath: Mix, gain: Int) -> Int {
   water = cell.sap.water + gain
   inside = (2 * cell.sap.salt + cell.sap.sugar) * 1_000_000 / max(water, 1)
   outside = (2 * bath.salt + bath.sugar) * 1_000_000 / max(bath.water - gain, 1)
-  inside - outside - max(water - cell.capacity, 0) * wall_stiffness / cell.capacity
+  inside - outside - max(water - cell.capacity, 0) * 70_000 / cell.capacity
 }
 
 spec fn is_stronger(a: Mix, b: Mix) -> Bool {

@@ -37,6 +37,13 @@ pub spec fn has_same_cells(before: Slide, after: Slide) -> Bool {
     and every k in 0..after.cells.size { is_same_cell(before.cells[k], after.cells[k]) }
 }
 
+// Whether every square but these, which may be the same one, is as it was.
+spec fn spares_squares(before: Slide, after: Slide, a: Int, b: Int) -> Bool {
+  after.squares.size == before.squares.size and every k in 0..after.squares.size {
+    k == a or k == b or after.squares[k] == before.squares[k]
+  }
+}
+
 // A dry slide, with no cells on it.
 pub fn Slide.new(square_count: Size) -> Slide {
   claim result.supplied == Mix {} and result.cells.is_empty()
@@ -57,7 +64,8 @@ pub fn Slide.mount(edit self, take cell: Cell) {
 pub fn Slide.drip(edit self, square: Int, drop: Mix) {
   require drop.pigment == 0
   claim mix.are_conserved(old @supplied, drop, @supplied, Mix {})
-  claim identical(@cells, old @cells)
+  claim mix.are_conserved(old @squares[square], drop, @squares[square], Mix {})
+  claim identical(@cells, old @cells) and spares_squares(old self, self, square, square)
 
   @supplied.add(drop)
   @squares[square].add(drop)
@@ -78,7 +86,8 @@ pub spec fn is_only_stirred(before: Slide, after: Slide) -> Bool {
 }
 
 pub fn Slide.blot(edit self, square: Int, share: Share) {
-  claim is_only_stirred(old self, self)
+  claim is_only_stirred(old self, self) and spares_squares(old self, self, square, square)
+  claim mix.has_poured(old @squares[square], @squares[square], share)
 
   @squares[square].pour(edit @blotted, share)
 }
@@ -87,7 +96,8 @@ pub fn Slide.blot(edit self, square: Int, share: Share) {
 // ones make a current.
 pub fn Slide.trade(edit self, a: Int, b: Int, share_of_a: Share, share_of_b: Share) {
   require a != b
-  claim is_only_stirred(old self, self)
+  claim is_only_stirred(old self, self) and spares_squares(old self, self, a, b)
+  claim @blotted == old @blotted
 
   @squares.edit_two(a, b, (edit one, edit other) => one.trade(edit other, share_of_a, share_of_b))
 }
@@ -96,8 +106,7 @@ pub fn Slide.trade(edit self, a: Int, b: Int, share_of_a: Share, share_of_b: Sha
 spec fn touches_only(before: Slide, after: Slide, cell: Int, square: Int) -> Bool {
   spares_others(before, after, cell)
     and after.blotted == before.blotted
-    and after.squares.size == before.squares.size
-    and every k in 0..after.squares.size { k == square or after.squares[k] == before.squares[k] }
+    and spares_squares(before, after, square, square)
 }
 
 pub fn Slide.soak(edit self, cell: Int, square: Int) {
