@@ -1,5 +1,5 @@
-// A strip of filter paper. It's held to the edge that's farthest from the pipette, where it soaks
-// up the surplus, and so draws each drop through the skin.
+// A strip of filter paper. It's held to the left or the right edge, whichever is farther from the
+// pipette. There it soaks up the surplus, and so draws each drop through the skin.
 import shading { Vec2 }
 import ../rules/mix { million }
 import ../rules/slide { Slide, is_only_stirred }
