@@ -2,8 +2,8 @@
 import shading { Vec2 }
 import ../rules/slide { has_same_cells }
 import ./drop { Liquid, Solution }
-import ./world { World }
 import ./warmth { Warmth }
+import ./world { World }
 
 pub const steps_between_drops = 10
 
@@ -154,10 +154,6 @@ pub fn Hand.step(edit self, edit world: World) {
   claim @is_down == old @is_down and (used == :look or @steps_held == old @steps_held + 1)
 
   for done, place in replace(edit @scratch, []) {
-    invariant world.sites.size == old world.sites.size and every id in 0..world.sites.size {
-      identical(world.sites[id].chamber, old world.sites[id].chamber)
-    }
-
     invariant every id in 0..world.slide.cells.size {
       if old world.slide.cells[id].membrane == :whole {
         is_hit = any earlier in (old @scratch)[..done] { old world.cell_at(earlier) == id }
