@@ -1,20 +1,22 @@
 import shading { vec2 }
+import ../page/readings
 import ../rules/cell { Cell, Membrane }
 
 const left_edge = vec2(4, 52)
 const near = vec2(24, 52)
 const far = vec2(120, 52)
 const brine = Solution { liquid: :brine, millimolar: 600 }
+const syrup = Solution { liquid: :syrup, millimolar: 400 }
 const water = Solution { liquid: :water }
 
 fn World.run(edit self, seconds: Int) {
   for _ in 0..seconds * steps_per_second { @step() }
 }
 
-// Drips three times a second at the left edge.
-fn World.irrigate(edit self, solution: Solution, seconds: Int) {
+// Drips three times a second, as a held pipette does.
+fn World.irrigate(edit self, solution: Solution, seconds: Int, at: Vec2 = left_edge) {
   for step in 0..seconds * steps_per_second {
-    if step % 10 == 0 { @drip(left_edge, solution) }
+    if step % 10 == 0 { @drip(at, solution) }
     @step()
   }
 }
@@ -86,6 +88,15 @@ test "every unbroken cell settles at its balance in one solution, and again when
   world.irrigate(water, 90)
   world.expect_balance(fresh, 0.0)
   expect world.count(:whole) == fresh.size - 1
+}
+
+test "syrup at the middle of the top or the bottom does what it does at the left" {
+  set_time_limit(10m)
+  var world = World(1)
+  world.irrigate(syrup, 120, at: each(vec2(72, 4), vec2(72, 100), left_edge))
+  [turgid, _, plasmolyzed, broken] =
+    readings.census(world.slide.cells).map(tally => tally.count) else panic("a count is missing")
+  expect turgid == 0 and 47 <= plasmolyzed <= 49 and broken == 0
 }
 
 test "the paper soaks up as much as was dripped" {
