@@ -65,10 +65,10 @@ fn balanced_water(cell: Cell, osmolar: F64) -> F64 {
 }
 
 // Each cell is judged by the sugar and the capacity that it began with.
-fn World.expect_balance(self, fresh: [Cell], osmolar: F64) {
+fn World.expect_balance(self, fresh: [Cell], osmolar: F64, within: F64 = 0.0002) {
   for id, cell in @slide.cells {
     if cell.membrane != :whole { continue }
-    expect (F64(cell.sap.water) / balanced_water(fresh[id], osmolar) - 1.0).abs() < 0.0002
+    expect (F64(cell.sap.water) / balanced_water(fresh[id], osmolar) - 1.0).abs() < within
   }
 }
 
@@ -97,6 +97,29 @@ test "syrup at the middle of the top or the bottom does what it does at the left
   [turgid, _, plasmolyzed, broken] =
     readings.census(world.slide.cells).map(tally => tally.count) else panic("a count is missing")
   expect turgid == 0 and 47 <= plasmolyzed <= 49 and broken == 0
+}
+
+// Holds a pipette over a fresh slide for two minutes.
+fn expect_skin_reached(number: Int, solution: Solution, at: Vec2) {
+  var world = World(number)
+  fresh = world.slide.cells
+  world.irrigate(solution, 120, at: at)
+  world.expect_balance(fresh, if solution == brine { 1.2 } else { 0.4 }, within: 0.1)
+}
+
+// Places all round the coverslip, about 24 squares apart.
+fn rim() -> List<Vec2> {
+  var places = List<Vec2>()
+  for x in 0..=144 by 24 { places += [vec2(F32(x), 4), vec2(F32(x), 100)] }
+  for y in 26..=78 by 26 { places += [vec2(4, F32(y)), vec2(140, F32(y))] }
+  places
+}
+
+// Each place has a slide of its own. Syrup is the slower to settle, so it gets most of them.
+test "a pipette that's held anywhere along any edge reaches every cell" {
+  set_time_limit(20m)
+  k = each(0..rim().size)
+  expect_skin_reached(k + 1, if k % 3 == 0 { brine } else { syrup }, rim()[k])
 }
 
 test "the paper soaks up as much as was dripped" {
