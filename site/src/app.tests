@@ -1,5 +1,7 @@
 import shading { Vec2, vec2 }
 import test_tabs { BrowserTab, TestColor, css, open_blank_tab, open_tab, wait }
+import ./sim/grid
+import ./sim/paper { Edge }
 import ./sim/skin { Chamber }
 
 with test_tabs
@@ -174,6 +176,24 @@ test "the paper moves opposite the pipette, and the slide outlasts the GPU" {
   expect not is_aqua(color_of(tab, vec2(135, 101)))
 }
 
+// The edges at which paper is drawn, just beyond the coverslip.
+fn papered_edges(tab: BrowserTab) -> List<Edge> {
+  look(tab)
+  Edge.all.filter(edge => color_of(tab, grid.middle + (grid.middle + 2.0) * edge.outward).g > 80)
+}
+
+test "the one strip of paper goes to the bottom and to the top, and is centered there" {
+  set_time_limit(16m)
+  (drop, edge, y) = each((vec2(72, 4), Edge.bottom, F32(106)), (vec2(60, 100), Edge.top, F32(-2)))
+  tab = open_with("Sugar")
+  hold(tab, drop, 1s)
+  expect papered_edges(tab) == [edge]
+  for side in [F32(-1), 1] {
+    end = vec2(72.0 + side * F32(paper.width) / 2.0, y)
+    expect color_of(tab, end - vec2(side, 0)).g > 160 and color_of(tab, end + vec2(side, 0)).g < 80
+  }
+}
+
 test "the number keys choose tools, and only solutions have a strength" {
   tab = open_tab("/")
   tab.type("Strength", "250")
@@ -197,7 +217,7 @@ test "the ledger accounts for a drop that's let fall by the keyboard" {
   pass_time(tab, 1s)
   tab.click("Ledger")
   expect tab.texts(css("tbody tr")) == [
-    "Water 186,358,128,160 33,595,634,139 152,378,011,720 384,482,301 0",
+    "Water 186,358,128,160 33,595,609,080 151,936,361,189 826,157,891 0",
     "Salt 31,175,560 0 31,175,560 0 0",
     "Sugar 186,409,750 186,409,750 0 0 0",
     "Pigment 10,505,920,000 10,505,920,000 0 0 0",
@@ -219,7 +239,7 @@ test "the ledger finds salt and a broken cell's sap in the bath and on the paper
 
   // Rinsing from the left takes the paper back to the right, where both of those are.
   tab.click("Water")
-  hold(tab, vec2(70, 52), 2s)
+  hold(tab, vec2(47, 52), 3s)
   expect tab.is_visible("1 broken")
 
   tab.click("Ledger")

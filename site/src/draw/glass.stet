@@ -22,12 +22,12 @@ pub fn frame(light: Rgb, place: Vec2, lens: Lens) -> Rgb {
   (halo + bevel).mix(light * vignette * meniscus, lens.inside(depth))
 }
 
-// `outward` is -1 on the left and 1 on the right. The rest go from 0 to 1.
-pub data Strip { outward: F32, reach: F32, dampness: F32, stain: F32 }
+// `outward` points from the middle of the slide to the strip. The rest go from 0 to 1.
+pub data Strip { outward: Vec2, reach: F32, dampness: F32, stain: F32 }
 
 pub fn Strip.new(held: Paper, blotted: Mix) -> Strip {
   Strip {
-    outward: if held.edge == :left { -1 } else { 1 },
+    outward: held.edge.outward,
     reach: held.reach,
     dampness: 1.0 - exp(F32(blotted.water) / F32(grid.depth) / -6000.0),
     stain: 1.0 - exp(F32(blotted.pigment) / F32(pigment_per_square) / -250.0),
@@ -35,14 +35,17 @@ pub fn Strip.new(held: Paper, blotted: Mix) -> Strip {
 }
 
 pub fn Strip.lay_over(self, behind: Rgb, place: Vec2, lens: Lens) -> Rgb {
-  tip = grid.middle.x - F32(paper.overlap) + (1.0 - @reach) * 22.0
-  along = (place.x - grid.middle.x) * @outward - tip
-  across = F32(paper.width) / 2.0 - (place.y - grid.middle.y).abs()
+  (lengthwise, crosswise) = (@outward.abs(), @outward.perpendicular().abs())
+  tip = grid.middle.dot(lengthwise) - F32(paper.overlap) + (1.0 - @reach) * 22.0
+  along = (place - grid.middle).dot(@outward) - tip
+  across = F32(paper.width) / 2.0 - (place - grid.middle).dot(crosswise).abs()
   if min(along, across) < -4.0 { return behind }
 
-  tear = noise(place * 0.3) * 1.2 + noise(place * vec2(1, 3)) * 0.5
+  // The fibers and the torn end turn with the strip.
+  grain = vec2(place.dot(lengthwise), place.dot(crosswise))
+  tear = noise(grain * 0.3) * 1.2 + noise(grain * vec2(1, 3)) * 0.5
   depth = min(along + tear - 0.8, across + tear * 0.15)
-  fibers = noise(place * vec2(0.7, 4)) + noise(place.rotate(vec2(0.6, 0.8)) * vec2(3.5, 0.6))
+  fibers = noise(grain * vec2(0.7, 4)) + noise(grain.rotate(vec2(0.6, 0.8)) * vec2(3.5, 0.6))
   soaked = smoothstep(0, 4, @dampness * 16.0 - along + tear * 2.0 - 3.0)
   wet = rgb(0.62, 0.68, 0.76).mix(rgb(0.66, 0.08, 0.34), @stain)
   color = rgb(0.84, 0.8, 0.7).mix(wet, soaked) * (0.84 + fibers * 0.16)

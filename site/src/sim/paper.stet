@@ -1,6 +1,6 @@
-// A strip of filter paper. It's held to the left or the right edge, whichever is farther from the
-// pipette. There it soaks up the surplus, and so draws each drop through the skin.
-import shading { Vec2 }
+// A strip of filter paper. It's held to the middle of an edge, across the slide from the pipette.
+// There it soaks up the surplus, and so draws each drop through the skin.
+import shading { Vec2, vec2 }
 import ../rules/mix { million }
 import ../rules/slide { Slide, is_only_stirred }
 import ./grid
@@ -8,15 +8,33 @@ import ./grid
 pub const width = 56
 pub const overlap = 4
 
-pub type Edge = left | right
+pub table Edge | outward: Vec2 {
+  left         | vec2(-1, 0)
+  right        | vec2(1, 0)
+  top          | vec2(0, -1)
+  bottom       | vec2(0, 1)
+}
 
 // `reach` goes from 0 to 1 as the strip is seen to slide into place.
 pub type Paper { pub readonly edge: Edge = :right, pub readonly reach: F32 = 1.0 }
 
 pub fn Paper.new() -> Paper { Paper {} }
 
+// A drop in the middle third of the slide's width is drawn up or down. Drawn sideways, it would
+// miss the skin behind it.
 pub fn Paper.move_opposite(edit self, place: Vec2) {
-  edge = if place.x > grid.middle.x { Edge.left } else { Edge.right }
+  claim if place.x < 48.0 { @edge == :right }
+  claim if place.x > 96.0 { @edge == :left }
+  claim if 48.0 <= place.x <= 96.0 {
+    @edge == if place.y > 52.0 { :top } else { :bottom }
+  }
+
+  edge = if grid.size.x / 3.0 <= place.x <= grid.size.x * 2.0 / 3.0 {
+    if place.y > grid.middle.y { Edge.top } else { Edge.bottom }
+  } else {
+    if place.x > grid.middle.x { Edge.left } else { Edge.right }
+  }
+
   if edge != @edge { (@edge, @reach) = (edge, 0.0) }
 }
 
@@ -24,11 +42,21 @@ pub fn Paper.step(edit self, edit slide: Slide) {
   claim is_only_stirred(old slide, slide)
 
   @reach += (1.0 - @reach) * 0.2
-  left = if @edge == :left { 0 } else { grid.columns - overlap }
-  top = (grid.rows - width) / 2
-  for row in top..top + width {
-    for column in left..left + overlap { blot_surplus(edit slide, row * grid.columns + column) }
+  for inward in 0..overlap {
+    for across in -width / 2..width / 2 { blot_surplus(edit slide, @edge.square(inward, across)) }
   }
+}
+
+// The square that's so far in from an edge, and so far from its middle.
+fn Edge.square(self, inward: Int, across: Int) -> Int {
+  (column, row) = match self {
+    :left => (inward, grid.rows / 2 + across)
+    :right => (grid.columns - 1 - inward, grid.rows / 2 + across)
+    :top => (grid.columns / 2 + across, inward)
+    :bottom => (grid.columns / 2 + across, grid.rows - 1 - inward)
+  }
+
+  row * grid.columns + column
 }
 
 fn blot_surplus(edit slide: Slide, square: Int) {

@@ -37,7 +37,8 @@ fn birthplace(luck: Vec2, drops: [Drop]) -> Vec2 {
 
 // A speck fades in and out, and isn't seen at the edges, where it goes under the paper.
 pub fn Speck.presence(self) -> F32 {
-  from_edge = min(@place.x, grid.size.x - @place.x)
+  margin = @place.min(grid.size - @place)
+  from_edge = min(margin.x, margin.y)
   min(F32(min(@age, lifetime - @age)) / 20.0, 1.0) * shading.smoothstep(3, 5, from_edge)
 }
 

@@ -1,6 +1,8 @@
 import shading { vec2 }
+import ../page/ledger
 import ../page/readings
 import ../rules/cell { Cell, Membrane }
+import ./paper { Edge }
 
 const left_edge = vec2(4, 52)
 const near = vec2(24, 52)
@@ -120,6 +122,49 @@ test "a pipette that's held anywhere along any edge reaches every cell" {
   set_time_limit(20m)
   k = each(0..rim().size)
   expect_skin_reached(k + 1, if k % 3 == 0 { brine } else { syrup }, rim()[k])
+}
+
+test "each drop sends the paper across the slide, even one that's beside the coverslip" {
+  var world = World(1)
+  for (place, edge) in [
+    (vec2(47, 4), Edge.right),
+    (vec2(48, 4), Edge.bottom),
+    (vec2(96, 100), Edge.top),
+    (vec2(97, 100), Edge.left),
+    (vec2(72, 52), Edge.bottom),
+    (vec2(72, 109), Edge.top),
+    (vec2(-5, -5), Edge.right),
+    (vec2(72, -5), Edge.bottom),
+    (vec2(149, 52), Edge.left),
+  ] {
+    world.drip(place, water)
+    expect world.paper.edge == edge
+  }
+}
+
+test "brine from above the coverslip runs in at the top, and reaches every cell" {
+  set_time_limit(10m)
+  var above = World(1), inside = World(1)
+  fresh = above.slide.cells
+  above.irrigate(brine, 1, at: vec2(72, -5))
+  inside.irrigate(brine, 1, at: vec2(72, 4))
+  expect above.slide == inside.slide
+
+  above.irrigate(brine, 119, at: vec2(72, -5))
+  above.expect_balance(fresh, 1.2, within: 0.1)
+  expect readings.census(above.slide.cells).map(tally => tally.count) == [0, 0, 67, 0]
+}
+
+test "a rinse from the bottom washes pigment onto the paper, and the ledger adds up" {
+  set_time_limit(10m)
+  var world = World(1)
+  world.prick(vec2(72, 52))
+  world.irrigate(water, 60, at: vec2(72, 100))
+  expect world.paper.edge == :top and world.slide.blotted.pigment > world.slide.in_bath().pigment
+
+  rows = ledger.accounts(world.slide)
+  expect rows[3].on_paper == world.slide.blotted.pigment.with_commas()
+  expect rows.map(row => row.missing) == ["0", "0", "0", "0"]
 }
 
 test "the paper soaks up as much as was dripped" {
