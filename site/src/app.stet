@@ -8,12 +8,13 @@ import ./page/stage { Stage }
 import ./page/tray { Tray }
 import ./rules/slide { Slide }
 import ./sim/hand { Hand }
+import ./sim/paper { Paper }
 import ./sim/tissue { Site }
 import ./sim/warmth { Warmth }
 import ./sim/world { World }
 
-// The page can't go around the steps whose claims say what's added, what breaks and where a cell
-// soaks.
+// The page can't go around the steps whose claims say what's added, what breaks, where a cell
+// soaks and where the paper blots.
 claim never uses World.drip except [Hand.step]
 claim never uses Warmth.hold_flame except [Hand.step]
 claim never uses Slide.prick except [Hand.step]
@@ -21,6 +22,7 @@ claim never uses Slide.heat_to except [World.step]
 claim never uses Slide.drip except [World.new, World.step]
 claim never uses Slide.mount except [World.new]
 claim never uses Slide.soak except [Site.step]
+claim never uses Slide.blot except [Paper.step]
 
 view Page() {
   var listener = shortcuts.Listener()

@@ -22,13 +22,14 @@ pub fn frame(light: Rgb, place: Vec2, lens: Lens) -> Rgb {
   (halo + bevel).mix(light * vignette * meniscus, lens.inside(depth))
 }
 
-// `outward` points from the middle of the slide to the strip. The rest go from 0 to 1.
-pub data Strip { outward: Vec2, reach: F32, dampness: F32, stain: F32 }
+// `outward` points from the middle of the slide to the strip. `dampness` and `stain` go from 0
+// to 1.
+pub data Strip { outward: Vec2, inset: F32, dampness: F32, stain: F32 }
 
 pub fn Strip.new(held: Paper, blotted: Mix) -> Strip {
   Strip {
     outward: held.edge.outward,
-    reach: held.reach,
+    inset: held.inset(),
     dampness: 1.0 - exp(F32(blotted.water) / F32(grid.depth) / -6000.0),
     stain: 1.0 - exp(F32(blotted.pigment) / F32(pigment_per_square) / -250.0),
   }
@@ -36,7 +37,7 @@ pub fn Strip.new(held: Paper, blotted: Mix) -> Strip {
 
 pub fn Strip.lay_over(self, behind: Rgb, place: Vec2, lens: Lens) -> Rgb {
   (lengthwise, crosswise) = (@outward.abs(), @outward.perpendicular().abs())
-  tip = grid.middle.dot(lengthwise) - F32(paper.overlap) + (1.0 - @reach) * 22.0
+  tip = grid.middle.dot(lengthwise) - @inset
   along = (place - grid.middle).dot(@outward) - tip
   across = F32(paper.width) / 2.0 - (place - grid.middle).dot(crosswise).abs()
   if min(along, across) < -4.0 { return behind }

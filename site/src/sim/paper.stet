@@ -6,7 +6,10 @@ import ../rules/slide { Slide, is_only_stirred }
 import ./grid
 
 pub const width = 56
-pub const overlap = 4
+const overlap = 4
+
+// How far the strip slides to reach its place.
+const approach = 22.0
 
 pub table Edge | outward: Vec2 {
   left         | vec2(-1, 0)
@@ -15,8 +18,8 @@ pub table Edge | outward: Vec2 {
   bottom       | vec2(0, 1)
 }
 
-// `reach` goes from 0 to 1 as the strip is seen to slide into place.
-pub type Paper { pub readonly edge: Edge = :right, pub readonly reach: F32 = 1.0 }
+// `reach` goes from 0 to 1 as the strip slides into place.
+pub type Paper { pub readonly edge: Edge = :right, reach: F32 = 1.0 }
 
 pub fn Paper.new() -> Paper { Paper {} }
 
@@ -38,12 +41,28 @@ pub fn Paper.move_opposite(edit self, place: Vec2) {
   if edge != @edge { (@edge, @reach) = (edge, 0.0) }
 }
 
+// How far in from the edge the strip's end is. It's negative until the strip gets there.
+pub fn Paper.inset(self) -> F32 { F32(overlap) - (1.0 - @reach) * approach }
+
 pub fn Paper.step(edit self, edit slide: Slide) {
   claim is_only_stirred(old slide, slide)
+  claim before Slide.blot(_, square, _) { is_at_middle_of(old @edge, square) }
 
   @reach += (1.0 - @reach) * 0.2
   for inward in 0..overlap {
+    if F32(inward) + 0.5 > @inset() { break }
     for across in -width / 2..width / 2 { blot_surplus(edit slide, @edge.square(inward, across)) }
+  }
+}
+
+// Whether a square is one of those that the strip covers, once it's in place at an edge.
+spec fn is_at_middle_of(edge: Edge, square: Int) -> Bool {
+  (column, row) = (square % 144, square / 144)
+  match edge {
+    :left => column < 4 and 24 <= row < 80
+    :right => column >= 140 and 24 <= row < 80
+    :top => row < 4 and 44 <= column < 100
+    :bottom => row >= 100 and 44 <= column < 100
   }
 }
 
