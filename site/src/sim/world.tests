@@ -124,6 +124,15 @@ test "a pipette that's held anywhere along any edge reaches every cell" {
   expect_skin_reached(k + 1, if k % 3 == 0 { brine } else { syrup }, rim()[k])
 }
 
+// The slowest cell is in a far corner, and the slowest drip is just outside the middle third. These
+// were the slowest slides that a search of 500 found, one for each corner.
+test "syrup from just outside the middle third reaches the farthest corner" {
+  set_time_limit(10m)
+  (number, place) =
+    each((199, vec2(96.1, 100)), (357, vec2(96.1, 4)), (400, vec2(47.9, 100)), (494, vec2(47.9, 4)))
+  expect_skin_reached(number, syrup, place)
+}
+
 test "each drop sends the paper across the slide, even one that's beside the coverslip" {
   var world = World(1)
   for (place, edge) in [
