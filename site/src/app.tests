@@ -217,7 +217,7 @@ test "the ledger accounts for a drop that's let fall by the keyboard" {
   pass_time(tab, 1s)
   tab.click("Ledger")
   expect tab.texts(css("tbody tr")) == [
-    "Water 186,358,128,160 33,595,615,047 151,944,764,976 817,748,137 0",
+    "Water 186,358,128,160 33,595,615,047 151,768,352,317 994,160,796 0",
     "Salt 31,175,560 0 31,175,560 0 0",
     "Sugar 186,409,750 186,409,750 0 0 0",
     "Pigment 10,505,920,000 10,505,920,000 0 0 0",

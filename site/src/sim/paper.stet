@@ -5,7 +5,8 @@ import ../rules/mix { million }
 import ../rules/slide { Slide, is_only_stirred }
 import ./grid
 
-pub const width = 56
+// A narrower strip leaves the corners beside it too slow to change.
+pub const width = 72
 const overlap = 4
 
 // How far the strip slides to reach its place.
@@ -59,10 +60,10 @@ pub fn Paper.step(edit self, edit slide: Slide) {
 spec fn is_at_middle_of(edge: Edge, square: Int) -> Bool {
   (column, row) = (square % 144, square / 144)
   match edge {
-    :left => column < 4 and 24 <= row < 80
-    :right => column >= 140 and 24 <= row < 80
-    :top => row < 4 and 44 <= column < 100
-    :bottom => row >= 100 and 44 <= column < 100
+    :left => column < 4 and 16 <= row < 88
+    :right => column >= 140 and 16 <= row < 88
+    :top => row < 4 and 36 <= column < 108
+    :bottom => row >= 100 and 36 <= column < 108
   }
 }
 
