@@ -29,6 +29,16 @@ test "a key leaves the tool in sight, and moves the view only if it's near the e
   expect place == grid.size
 }
 
+// The paper changes edges at whole squares, so the least error could send it the wrong way.
+test "the keys start at the very middle of the slide, in a canvas of any size" {
+  for width in 300..1700 {
+    for height in [359.0, 560.0, 720.0, 947.0] {
+      var viewer = Eyepiece { width: F64(width), height }
+      expect viewer.nudge(none, vec2(0, 0)) == vec2(72, 52)
+    }
+  }
+}
+
 // How far a place is from the nearest edge of a view, as a part of its width or its height.
 fn inset(camera: Camera2d, place: Vec2) -> F32 {
   from_middle = ((place - camera.top_left) / camera.size - 0.5).abs()
