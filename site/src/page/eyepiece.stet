@@ -36,10 +36,12 @@ pub fn Eyepiece.follow(edit self, motion: Motion) {
   @zoom.follow(motion, across, down, most_zoom)
 }
 
-// Where a key takes the tool. The view goes along, to keep the tool away from its edges.
+// Where a key takes the tool, which starts on a whole square. The view goes along, to keep the tool
+// away from its edges.
 pub fn Eyepiece.nudge(edit self, from: Vec2?, by: Vec2) -> Vec2 {
   Camera2d { top_left, size } = @camera()
-  place = ((from else (top_left + size / 2.0)) + by).max(Vec2.zero()).min(grid.size)
+  middle = (top_left + size / 2.0).map(shading.round)
+  place = ((from else middle) + by).max(Vec2.zero()).min(grid.size)
   in_sight = place.max(top_left + size * 0.15).min(top_left + size * 0.85)
   shift = ((in_sight - place) / size).to_f64()
   if in_sight != place {
