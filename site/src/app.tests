@@ -617,3 +617,14 @@ test "a needle that's down isn't dragged to a hovering mouse or to a finger that
   finger_down(tab, vec2(110, 80))
   expect broken_count(tab) == 1
 }
+
+// ## Taking over from the lesson
+
+test "a click that ends the lesson doesn't prick a cell" {
+  set_time_limit(16m)
+  tab = open_microscope()
+  wait(80s)
+  expect tab.texts(css(".tool[aria-pressed=true]")) == ["Needle"] and broken_count(tab) == 1
+  hold(tab, vec2(30, 24), 100ms)
+  expect broken_count(tab) == 1
+}
