@@ -541,33 +541,37 @@ test "a click while the GPU is away doesn't prick the next slide" {
 
 type Device = mouse | finger | keys
 
-fn Device.press(self, tab: BrowserTab) {
-  point_to(tab, vec2(72, 52))
+fn Device.press(self, tab: BrowserTab, at: Vec2 = grid.middle) {
+  point_to(tab, at)
   tab.focus(css("canvas"))
   match self {
     :mouse => tab.pointer_down()
-    :finger => finger_down(tab, vec2(72, 52))
+    :finger => finger_down(tab, at)
     :keys => tab.key_down("space")
   }
 }
 
-fn Device.move_and_lift(self, tab: BrowserTab) {
+fn Device.lift(self, tab: BrowserTab) {
+  match self {
+    :mouse => tab.pointer_up()
+    :finger => tab.finger_up()
+    :keys => tab.key_up("space")
+  }
+}
+
+// The keys only move by one press of an arrow.
+fn Device.move_and_lift(self, tab: BrowserTab, to: Vec2 = vec2(72, 70)) {
   tab.focus(css("canvas"))
   match self {
-    :mouse => {
-      point_to(tab, vec2(72, 70))
-      tab.pointer_up()
-    }
-    :finger => {
-      finger_move(tab, vec2(72, 70))
-      tab.finger_up()
-    }
+    :mouse => point_to(tab, to)
+    :finger => finger_move(tab, to)
     :keys => {
       tab.key_repeat("space")
       tab.press("down")
-      tab.key_up("space")
     }
   }
+
+  @lift(tab)
 }
 
 test "any press ends when the tool or the slide is changed" {
@@ -620,11 +624,106 @@ test "a needle that's down isn't dragged to a hovering mouse or to a finger that
 
 // ## Taking over from the lesson
 
-test "a click that ends the lesson doesn't prick a cell" {
-  set_time_limit(16m)
+const invitation = "Touch the slide to take over."
+const bystander = vec2(30, 24)
+
+fn lit_tool(tab: BrowserTab) -> Text { tab.texts(css(".tool[aria-pressed=true]"))[0] }
+
+// The lesson has pricked one cell by then. Its flame is burning, but hasn't yet scalded any.
+fn open_lesson_at(tool: Str) -> BrowserTab {
   tab = open_microscope()
-  wait(80s)
-  expect tab.texts(css(".tool[aria-pressed=true]")) == ["Needle"] and broken_count(tab) == 1
-  hold(tab, vec2(30, 24), 100ms)
+
+  // Even a GPU that isn't drawing is much quicker in a tiny window.
+  tab.resize(100, 120)
+  wait(if tool == "Needle" { 80s } else { 85600ms })
+  tab.resize(960, 560)
+  expect broken_count(tab) == 1 and lit_tool(tab) == tool and tab.is_visible(invitation)
+  tab
+}
+
+// A long press and a drag should end the lesson, and do nothing else. Each case is a test of its
+// own, so that they sit through the lesson side by side.
+fn expect_harmless_takeover(tool: Str, device: Device, is_paused: Bool = false) {
+  tab = open_lesson_at(tool)
+  if is_paused { tab.click("Pause") }
+  device.press(tab, at: bystander)
+  wait(5s)
+  expect tab.texts(css(".chart p"))[0].ends_with("at 20 °C")
+  device.move_and_lift(tab, to: vec2(120, 24))
+  expect not tab.is_visible(invitation) and lit_tool(tab) == tool
+  expect tab.is_visible("Resume") == is_paused
+  if is_paused { tab.click("Resume") }
   expect broken_count(tab) == 1
+
+  // The next press uses the tool.
+  device.press(tab, at: bystander)
+  if tool == "Flame" { wait(5s) }
+  device.lift(tab)
+  expect if tool == "Needle" { broken_count(tab) == 2 } else { broken_count(tab) > 1 }
+  expect tab.texts(css(".cell .condition")) == ["Broken"]
+}
+
+test "the mouse takes the lesson's needle, and pricks only at its next press" {
+  set_time_limit(16m)
+  expect_harmless_takeover("Needle", :mouse)
+}
+
+test "a finger takes the lesson's needle, and pricks only at its next press" {
+  set_time_limit(16m)
+  expect_harmless_takeover("Needle", :finger)
+}
+
+test "Space takes a paused lesson's needle, and pricks only at its next press" {
+  set_time_limit(16m)
+  expect_harmless_takeover("Needle", :keys, is_paused: true)
+}
+
+test "the mouse takes the lesson's flame, and warms only at its next press" {
+  set_time_limit(16m)
+  expect_harmless_takeover("Flame", :mouse)
+}
+
+test "a finger takes a paused lesson's flame, and warms only at its next press" {
+  set_time_limit(16m)
+  expect_harmless_takeover("Flame", :finger, is_paused: true)
+}
+
+test "Space takes the lesson's flame, and warms only at its next press" {
+  set_time_limit(16m)
+  expect_harmless_takeover("Flame", :keys)
+}
+
+// The second finger is late, and the first has slid.
+test "a pinch that ends the lesson zooms, and pricks nothing" {
+  set_time_limit(16m)
+  tab = open_lesson_at("Needle")
+  finger_down(tab, vec2(54, 45))
+  finger_move(tab, vec2(50, 45))
+  wait(500ms)
+  finger_down(tab, vec2(70, 45), finger: 2)
+  finger_move(tab, vec2(40, 45))
+  finger_move(tab, vec2(80, 45), finger: 2)
+  tab.finger_up(finger: 2)
+  tab.finger_up()
+  expect broken_count(tab) == 1
+  expect_view(tab, place => place * 2.0 - vec2(60, 45))
+}
+
+test "the first click pricks, if the lesson was ended by choosing the needle" {
+  set_time_limit(16m)
+  tab = open_lesson_at("Needle")
+  tab.click("Needle")
+  hold(tab, bystander, 100ms)
+  expect broken_count(tab) == 2
+}
+
+// The lesson's own first drop isn't due for a second and a half.
+test "the press that takes a pipette from the lesson drips" {
+  set_time_limit(16m)
+  (tab, device) = (open_microscope(), each(Device.mouse, Device.finger, Device.keys))
+  wait(200ms)
+  device.press(tab, at: vec2(4, 52))
+  wait(100ms)
+  device.lift(tab)
+  expect not tab.is_visible(invitation) and drops_of_brine(tab) == 1
 }
