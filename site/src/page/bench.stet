@@ -44,8 +44,16 @@ pub fn start_lesson() {
 }
 
 // The student is handed whichever tool the lesson was using, since that's the one that's lit.
-pub fn take_over() {
+fn take_over() {
   if @teacher.take() is some(ended) { @student.tool = ended.hand.tool }
+}
+
+// Ends any lesson, and returns whether the press may go on to use the tool. A broken cell can't be
+// mended, so it mayn't use a needle or a flame that the student never picked up.
+pub fn take_over_by_press() -> Bool {
+  is_harmful = @teacher is some(teaching) and teaching.hand.tool is :needle | :flame
+  take_over()
+  not is_harmful
 }
 
 pub fn pick_up(tool: Tool) {
@@ -81,7 +89,6 @@ pub fn nudge(by: Vec2) {
 
 // Without a GPU the slide isn't drawn, so nobody could have aimed.
 pub fn press() {
-  take_over()
   if @has_gpu != true { return }
   if @student.tool != :look { @is_paused = false }
   @student.press()

@@ -55,10 +55,10 @@ fn press(event: PointerEvent) {
   if event.button != 0 { return }
   @pointers.press(event)
   @undecided = none
-  bench.take_over()
+  may_use_tool = bench.take_over_by_press()
   bench.lift()
   bench.point_at(event.x, event.y)
-  if @pointers.count() > 1 { return }
+  if @pointers.count() > 1 or not may_use_tool { return }
   if event.touch { wait_for_pinch(event.x, event.y) } else { bench.press() }
 }
 
@@ -128,7 +128,7 @@ fn press_key(event: KeyEvent) {
     "ArrowRight" => bench.nudge(vec2(4, 0))
     "ArrowUp" => bench.nudge(vec2(0, -4))
     "ArrowDown" => bench.nudge(vec2(0, 4))
-    " " => if not event.repeat and not bench.student.is_down {
+    " " => if not event.repeat and not bench.student.is_down and bench.take_over_by_press() {
       bench.nudge(vec2(0, 0))
       bench.press()
     }
