@@ -22,6 +22,7 @@ test "the lesson shows what its captions say" {
 
   lesson.play_until(edit world, 5)
   expect count(world, :plasmolyzed) > 5 and count(world, :broken) == 0
+  expect world.paper.edge == :top
 
   lesson.play_until(edit world, 6)
   expect count(world, :broken) == 1
