@@ -3,7 +3,7 @@
 import gpu
 import graphics { Frame, Texture }
 import shading { Rgb, Rgba, Vec2, exp, noise, rgb, rgba, sin, smoothstep, vec2 }
-import ../sim/drop { water_millimolar }
+import ../rules/mix { water_millimolar }
 import ../sim/grid
 import ../sim/tissue { pigment_per_square }
 import ../sim/warmth { room_celsius }

@@ -1,7 +1,6 @@
 // What the panel says about the slide and its cells.
 import ../rules/cell { Cell }
-import ../rules/mix { Mix }
-import ../sim/drop { water_millimolar }
+import ../rules/mix { Mix, water_millimolar }
 import ../sim/world { World }
 
 // At room temperature, a thousand milliosmoles of dissolved particles pull with this many bars.

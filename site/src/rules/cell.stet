@@ -2,7 +2,7 @@
 import ./mix { Mix, Share, are_conserved, has_poured, strength_of }
 
 // The pressure of a wall that's stretched to hold twice its capacity, in the units of a strength.
-const wall_stiffness = 70_000
+pub const wall_stiffness = 70_000
 
 // How many units of water cross one square of membrane at a time, for each unit of suction.
 const permeability = 3

@@ -2,6 +2,9 @@
 
 pub const million = 1_000_000
 
+// A liter of water is 55.5 moles, and a unit of water, salt or sugar is the same part of a mole.
+pub const water_millimolar = 55_500
+
 // A part of something, in millionths.
 pub type Share = Int where 0 <= it <= million
 

@@ -1,15 +1,12 @@
 // A drop from the pipette, which runs in under the coverslip over a few steps.
 import shading { Vec2 }
-import ../rules/mix { Mix }
+import ../rules/mix { Mix, water_millimolar }
 import ../rules/slide { Slide }
 import ./grid
 
 pub const radius = 9.0
 const pouring_steps = 10
 const lasting_steps = 36
-
-// A liter of water is 55.5 moles, and a unit of water, salt or sugar is the same part of a mole.
-pub const water_millimolar = 55_500
 
 pub type Liquid = water | brine | syrup
 
