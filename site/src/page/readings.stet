@@ -32,10 +32,11 @@ pub fn percent_full(cell: Cell) -> Int { cell.sap.water * 100 / cell.capacity }
 pub data Tally { key condition: Condition, count: Int }
 
 pub fn census(cells: [Cell]) -> List<Tally> {
-  Condition.all.map(condition => Tally {
-    condition,
-    count: cells.count(cell => condition_of(cell) == condition),
-  })
+  Condition.all.map(condition => Tally { condition, count: count(cells, condition) })
+}
+
+pub fn count(cells: [Cell], condition: Condition) -> Int {
+  cells.count(cell => condition_of(cell) == condition)
 }
 
 // `inside`, `outside` and `pressure` are in milliosmoles a liter, so that they can be compared.

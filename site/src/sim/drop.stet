@@ -8,10 +8,17 @@ pub const radius = 9.0
 const pouring_steps = 10
 const lasting_steps = 36
 
-pub type Liquid = water | brine | syrup
+// `particles` is how many each unit of its solute dissolves into.
+pub table Liquid | label: Str | particles: Size {
+  water | "water" | 0
+  brine | "brine" | 2
+  syrup | "sugar" | 1
+}
 
 // What's in the pipette. Pure water ignores `millimolar`.
 pub data Solution { liquid: Liquid, millimolar: Size = 0 }
+
+pub fn Solution.milliosmoles(self) -> Size { @millimolar * @liquid.particles }
 
 fn Solution.measure(self, water: Size) -> Mix {
   dissolved = water * @millimolar / water_millimolar

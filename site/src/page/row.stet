@@ -1,0 +1,56 @@
+// What one soak found.
+import ../rules/balance { is_settled }
+import ../rules/cell { Cell }
+import ../sim/drop { Liquid, Solution }
+import ../sim/grid
+import ./readings
+
+// A cell covers at least one square.
+pub type Count = Int where 0 <= it <= grid.square_count
+
+// Nothing can change a row, and only a settled slide can make one. Water's strength is 0.
+pub type Row {
+  pub readonly slide: Int,
+  pub readonly liquid: Liquid,
+  pub readonly millimolar: Size,
+  pub readonly turgid: Count,
+  pub readonly limp: Count,
+  pub readonly plasmolyzed: Count,
+  pub readonly broken: Count,
+}
+  claim @turgid + @limp + @plasmolyzed > 0
+  claim @liquid != :water or @millimolar == 0
+
+// Whether there's an unbroken cell, and every one of them has settled.
+pub spec fn has_settled(cells: [Cell], solution: Solution) -> Bool {
+  (any cell in cells { cell.membrane == :whole })
+    and every cell in cells { cell.membrane != :whole or is_settled(cell, solution.milliosmoles()) }
+}
+
+pub fn Row.new(slide: Int, solution: Solution, cells: [Cell]) -> Row {
+  proved require has_settled(cells, solution)
+  claim result.describes(slide, solution, cells)
+
+  Row {
+    slide,
+    liquid: solution.liquid,
+    millimolar: if solution.liquid == :water { 0 } else { solution.millimolar },
+    turgid: readings.count(cells, :turgid),
+    limp: readings.count(cells, :limp),
+    plasmolyzed: readings.count(cells, :plasmolyzed),
+    broken: readings.count(cells, :broken),
+  }
+}
+
+// A cell is plasmolyzed when it's less than nine tenths full.
+pub spec fn Row.describes(self, slide: Int, solution: Solution, cells: [Cell]) -> Bool {
+  (@slide, @liquid) == (slide, solution.liquid)
+    and (@liquid == :water or @millimolar == solution.millimolar)
+    and @turgid == cells.count(cell => cell.membrane == :whole and cell.pressure() > 0)
+    and @plasmolyzed
+      == cells.count(cell => cell.membrane == :whole and cell.sap.water * 10 < cell.capacity * 9)
+    and @broken == cells.count(cell => cell.membrane != :whole)
+    and @turgid + @limp + @plasmolyzed + @broken == cells.size
+}
+
+pub fn Row.unbroken(self) -> Int { @turgid + @limp + @plasmolyzed }
