@@ -1,3 +1,5 @@
+import ../sim/grid
+
 fn sugar(millimolar: Size) -> Solution { Solution { liquid: :syrup, millimolar } }
 
 fn brine(millimolar: Size) -> Solution { Solution { liquid: :brine, millimolar } }
@@ -99,6 +101,38 @@ test "broken cells are counted, and aren't waited for" {
   var world = World(1)
   for at in [vec2(72, 52), vec2(30, 24)] { world.prick(at) }
   expect counts(soak_in(edit world, sugar(400)).0) == "0 18 47 2"
+}
+
+// The slowest soaks leave the cells just slack, once the strongest brine has been washed out. Slide
+// 43 was the slowest of 80 that were tried so, and the next two are the slowest to reach a corner.
+test "a soak settles within three minutes, even after the strongest brine" {
+  set_time_limit(10m)
+  (number, solution) = each((43, brine(150)), (199, sugar(310)), (357, sugar(50)))
+  var world = World(number)
+  _ = soak_in(edit world, brine(1000))
+  expect soak_in(edit world, solution).1 < 180
+}
+
+test "a soak settles within three minutes of a flood, a scratch and a flame, and breaks nothing" {
+  set_time_limit(10m)
+  var world = World(2)
+  for step in 0..150 {
+    anywhere = vec2(shading.random(step), shading.random(step + 200)) * grid.size
+    world.drip(anywhere, brine(1000))
+    world.drip(vec2(144, 104), sugar(1000))
+    if step % 30 == 0 { world.prick(anywhere) }
+    world.warm(vec2(24, 52))
+    world.step()
+  }
+
+  broken = world.slide.cells.count(cell => cell.membrane != :whole)
+  (row, seconds) = soak_in(edit world, sugar(320))
+  expect seconds < 180 and row.broken == broken and broken > 5
+
+  var found = world.slide.in_cells()
+  found.add(world.slide.in_bath())
+  found.add(world.slide.blotted)
+  expect found == world.slide.supplied
 }
 
 test "a slide that has already settled is recorded at once" {
