@@ -4,6 +4,7 @@ import widgets/tooltips
 import ./page/bench
 import ./page/gauges { CellGauge, Census }
 import ./page/ledger { Ledger }
+import ./page/soak_bar { SoakBar }
 import ./page/stage { Stage }
 import ./page/tray { Tray }
 import ./rules/slide { Slide }
@@ -36,6 +37,7 @@ view Page() {
     <aside>
       <h1>"Onion Skin and Salt"</h1>
       <Tray/>
+      <SoakBar/>
       if bench.reading is some(reading) { <CellGauge reading={reading} history={bench.history}/> }
       <Census tallies={bench.census}/>
       <footer>

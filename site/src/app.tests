@@ -1,5 +1,6 @@
 import shading { Vec2, vec2 }
 import test_tabs { BrowserTab, TestColor, css, open_blank_tab, open_tab, wait }
+import ./sim/drop { Solution }
 import ./sim/grid
 import ./sim/paper { Edge }
 import ./sim/skin { Chamber }
@@ -726,4 +727,152 @@ test "the press that takes a pipette from the lesson drips" {
   wait(100ms)
   device.lift(tab)
   expect not tab.is_visible(invitation) and drops_of_brine(tab) == 1
+}
+
+// ## Soaking
+
+fn start_soak(tab: BrowserTab, tool: Str, millimolar: Int? = none) {
+  tab.click(tool)
+  if millimolar is some(strength) { tab.type("Strength", "{strength}") }
+  tab.click("Soak")
+}
+
+fn soak_status(tab: BrowserTab) -> Text { tab.texts(css(".soak [role=status]")).join("") }
+
+// How much water, salt and sugar have been put on the slide.
+fn supplied(tab: BrowserTab) -> List<Int> { ledger_rows(tab)[..3].map(row => figures_in(row)[0]) }
+
+fn expect_no_dripping(tab: BrowserTab) {
+  wait(700ms)
+  before = supplied(tab)
+  wait(1s)
+  expect supplied(tab) == before
+}
+
+test "Soak is enabled while a pipette is lit and some cell is unbroken" {
+  set_time_limit(16m)
+  tab = open_microscope()
+  expect not tab.is_disabled("Soak")
+  for k, tool in ["Brine", "Sugar", "Water", "Needle", "Flame", "Look"] {
+    tab.click(tool)
+    expect tab.is_disabled("Soak") == (k >= 3)
+  }
+
+  tab.click("Needle")
+  wait(200ms)
+  for y in 4..104 by 4 { drag(tab, vec2(0, F32(y)), vec2(144, F32(y))) }
+  expect broken_count(tab) == 67
+  tab.click("Water")
+  expect tab.is_disabled("Soak")
+  tab.click("Fresh slide")
+  expect not tab.is_disabled("Soak")
+}
+
+// Part of a drop at the edge misses the coverslip.
+fn salt_in_edge_drop() -> Int {
+  var world = World(1)
+  world.drip(vec2(4, 52), Solution { liquid: :brine, millimolar: 600 })
+  for _ in 0..10 { world.step() }
+  world.slide.supplied.salt
+}
+
+test "a soak ends the lesson and a pause, shows its pipette, and runs four times as fast" {
+  set_time_limit(16m)
+  tab = open_microscope()
+  wait(200ms)
+  tab.click("Pause")
+  tab.click("Soak")
+  expect not tab.is_visible(invitation) and tab.is_visible("Pause") and tab.is_visible("Stop")
+  expect soak_status(tab) == "Dripping 0.60 mol/L brine."
+  wait(800ms)
+  expect tab.is_visible("0 of 67 cells have settled.")
+
+  tab.click("Look")
+  look(tab)
+  bulb = color_of(tab, vec2(11.8, 37))
+  expect bulb.r > 150 and bulb.g < 100 and bulb.b < 100
+
+  tab.click("Stop")
+  tab.set_gpu_drawing(false)
+  wait(700ms)
+  expect supplied(tab)[1] == 12 * salt_in_edge_drop()
+}
+
+test "the needle, Stop, Fresh slide and Show me each end a soak with no row" {
+  set_time_limit(16m)
+  (tab, interruption) = (open_microscope(), each("Needle", "Stop", "Fresh slide", "Show me"))
+  start_soak(tab, "Sugar", 400)
+  wait(2s)
+  tab.click("Needle")
+  wait(200ms)
+  expect soak_status(tab) == "Dripping 0.40 mol/L sugar." and not tab.is_disabled("Stop")
+
+  if interruption == "Needle" { hold(tab, bystander, 100ms) } else { tab.click(interruption) }
+  expect soak_status(tab) == "" and not tab.is_visible("Stop")
+  expect broken_count(tab) == if interruption == "Needle" { 1 } else { 0 }
+  expect tab.is_visible(invitation) == (interruption == "Show me")
+  if interruption != "Show me" {
+    expect tab.is_disabled("Soak")
+    expect_no_dripping(tab)
+  }
+
+  tab.click("Water")
+  expect not tab.is_disabled("Soak") and soak_status(tab) == ""
+}
+
+test "a pipette or the flame ends a paused soak, by every device" {
+  set_time_limit(16m)
+  (tab, device) = (open_microscope(), each(Device.mouse, Device.finger, Device.keys))
+  for tool in ["Flame", "Brine"] {
+    start_soak(tab, "Sugar", 400)
+    tab.click("Pause")
+    tab.click(tool)
+    wait(200ms)
+    expect tab.is_visible("Stop")
+    device.press(tab)
+    device.lift(tab)
+    expect tab.is_visible("Soak") and tab.is_visible("Pause") and soak_status(tab) == ""
+  }
+
+  expect supplied(tab)[1] == 0
+  wait(700ms)
+  expect supplied(tab)[1] > 0
+}
+
+test "a soak lifts a pipette that a finger is still holding" {
+  set_time_limit(16m)
+  tab = open_with("Brine")
+  finger_down(tab, grid.middle)
+  wait(500ms)
+  tab.press_in("Soak", "enter")
+  wait(200ms)
+  tab.press_in("Stop", "enter")
+  expect_no_dripping(tab)
+}
+
+test "a soak's progress and Stop stay in sight with the slide, however the panel is scrolled" {
+  set_time_limit(16m)
+  (width, height) = each((960, 560), (390, 664), (320, 480), (667, 320))
+  tab = open_microscope()
+  tab.resize(width, height)
+  start_soak(tab, "Sugar", 400)
+  wait(300ms)
+  for distance in [-2000.0, 2000.0] {
+    tab.scroll_by(css("aside"), 0.0, distance)
+    (panel, slide) = (tab.bounding_box(css("aside")), tab.bounding_box(css("canvas")))
+    expect slide.y >= 0.0 and slide.y + slide.height <= F64(height)
+    for part in ["Stop", css(".soak [role=status]"), css(".soak .muted")] {
+      box = tab.bounding_box(part)
+      expect box.y >= panel.y and box.y + box.height <= F64(height)
+      expect box.x >= panel.x and box.x + box.width <= F64(width)
+    }
+  }
+}
+
+test "a soak of a slide that has settled ends within a second" {
+  set_time_limit(16m)
+  tab = open_microscope()
+  start_soak(tab, "Water")
+  wait(1s)
+  expect soak_status(tab) == "Recorded a row: 0.0% plasmolyzed in water." and tab.is_visible("Soak")
 }

@@ -14,7 +14,13 @@ import ./marks { Mark }
 import ./sap
 import ./walls
 
-pub fn draw(canvas: HTMLCanvasElement, world: World, hand: Hand, watched: Int, camera: Camera2d) {
+pub fn draw(
+  canvas: HTMLCanvasElement,
+  world: World,
+  hands: [Hand],
+  watched: Int,
+  camera: Camera2d,
+) {
   var frame = Frame(canvas)
   lens = Lens { pixel: camera.size.y / F32(frame.height), seconds: F32(world.seconds()) }
   surveyed = bath.survey(edit frame, world)
@@ -38,7 +44,8 @@ pub fn draw(canvas: HTMLCanvasElement, world: World, hand: Hand, watched: Int, c
 
     grains.draw(edit pass, world.specks, surveyed, skin, lens)
     marks.draw(edit pass, details.highlight(world.sites[watched]) + signs(world, lens), lens)
-    marks.draw(edit pass, instruments.marks(hand, camera.size.y / 125.0, lens.seconds), lens)
+    tools = hands.flat_map(hand => instruments.marks(hand, camera.size.y / 125.0, lens.seconds))
+    marks.draw(edit pass, tools, lens)
   })
 }
 

@@ -5,16 +5,24 @@ import graphics
 import shading { Vec2 }
 import extra/gestures { Motion }
 import ../draw/scene
+import ../sim/drop { Solution }
 import ../sim/grid
 import ../sim/hand { Hand, Tool }
 import ../sim/world { World, steps_per_second }
 import ./eyepiece { Eyepiece }
 import ./ledger { Account }
 import ./lesson { Lesson }
+import ./logbook
 import ./notebook { Notebook }
 import ./readings { Reading, Tally }
+import ./soak { Ending, Progress, Soak }
 
 const steps_between_readings = 6
+
+// A soak runs the slide this many times as fast, but takes no extra step once a frame has had this
+// long. So a slow machine goes on answering the student.
+const soaking_speed = 4
+const hurrying_time = 25ms
 
 pub var has_gpu: Bool? = none
 pub var student = Hand()
@@ -30,9 +38,17 @@ pub var slide_number = 1
 var screen: HTMLCanvasElement? = none
 var teacher: Lesson? = Lesson()
 
-// The hand that's on the slide.
+// The soak that's under way, and how far it's got. `ending` is how the last one ended by itself.
+pub var soaking: Soak? = none
+pub var progress: Progress? = none
+pub var ending: Ending? = none
+
+// The hand whose tool is lit.
 pub live active: Hand = @teacher?.hand else @student
 pub live caption: Text? = @teacher?.scene()?.caption
+
+pub live can_soak = @active.tool.liquid is not none
+  and @census.any(tally => tally.condition != :broken and tally.count > 0)
 
 // ## Controls
 
@@ -70,6 +86,7 @@ pub fn set_strength(millimolar: Size) {
 pub fn toggle_pause() { @is_paused = not @is_paused }
 
 pub fn mount_fresh_slide() {
+  stop_soak()
   @slide_number += 1
   @student.withdraw()
   if @teacher is not none { @teacher = Lesson() }
@@ -90,11 +107,26 @@ pub fn nudge(by: Vec2) {
 // Without a GPU the slide isn't drawn, so nobody could have aimed.
 pub fn press() {
   if @has_gpu != true { return }
-  if @student.tool != :look { @is_paused = false }
+  if @student.tool != :look {
+    stop_soak()
+    @is_paused = false
+  }
+
   @student.press()
 }
 
 pub fn lift() { @student.lift() }
+
+// A pipette that's still held down would go on dripping beside the soak's.
+pub fn start_soak() {
+  liquid = @active.tool.liquid else return
+  take_over()
+  @student.lift()
+  @soaking = Soak(Solution { liquid, millimolar: @student.millimolar })
+  (@progress, @ending, @is_paused) = (none, none, false)
+}
+
+pub fn stop_soak() { (@soaking, @ending) = (none, none) }
 
 // ## Running
 
@@ -129,9 +161,14 @@ task play {
       steps_due = min(steps_due + seconds * F64(steps_per_second), 3.25)
     }
 
+    began = Clock.monotonic()
     while steps_due >= 1.0 {
       step(edit world, edit notes)
       steps_due -= 1.0
+      for _ in 1..soaking_speed {
+        if @soaking is none or Clock.monotonic() - began > hurrying_time { break }
+        step(edit world, edit notes)
+      }
     }
 
     // A pause may come between two readings.
@@ -144,6 +181,7 @@ task play {
 fn step(edit world: World, edit notes: Notebook) {
   teach(edit world, edit notes)
   @student.step(edit world)
+  keep_soaking(edit world)
   world.step()
   if world.steps % steps_between_readings == 0 {
     notes.record(world)
@@ -165,15 +203,25 @@ fn teach(edit world: World, edit notes: Notebook) {
   @viewer.glide_toward(subject, scale)
 }
 
+fn keep_soaking(edit world: World) {
+  var running = @soaking else return
+  @ending = running.step(edit world, @slide_number)
+  @soaking = if @ending is none { running } else { none }
+  if @ending is some(:settled(row)) { logbook.record(row) }
+}
+
 fn take_readings(world: World, notes: Notebook) {
   @census = readings.census(world.slide.cells)
   @accounts = ledger.accounts(world.slide)
   @reading = Reading(world, notes.watched)
   @history = notes.history()
+  @progress = @soaking?.progress(world.slide.cells)
 }
 
 fn show(canvas: HTMLCanvasElement, world: World, watched: Int) {
   graphics.resize_to_display(canvas)
   (@viewer.width, @viewer.height) = (F64(canvas.client_width), F64(canvas.client_height))
-  scene.draw(canvas, world, @active, watched, @viewer.camera())
+  var hands: List<Hand> = [@active]
+  if @soaking is some(running) { hands.insert(0, running.hand) }
+  scene.draw(canvas, world, hands, watched, @viewer.camera())
 }

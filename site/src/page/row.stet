@@ -1,8 +1,10 @@
 // What one soak found.
+import json { Json }
 import ../rules/balance { is_settled }
 import ../rules/cell { Cell }
 import ../sim/drop { Liquid, Solution }
 import ../sim/grid
+import ./fraction { Fraction }
 import ./readings
 
 // A cell covers at least one square.
@@ -21,10 +23,13 @@ pub type Row {
   claim @turgid + @limp + @plasmolyzed > 0
   claim @liquid != :water or @millimolar == 0
 
+pub Row is Json
+
 // Whether there's an unbroken cell, and every one of them has settled.
 pub spec fn has_settled(cells: [Cell], solution: Solution) -> Bool {
-  (any cell in cells { cell.membrane == :whole })
-    and every cell in cells { cell.membrane != :whole or is_settled(cell, solution.milliosmoles()) }
+  (any cell in cells { cell.membrane == :whole }) and every cell in cells {
+    cell.membrane != :whole or is_settled(cell, solution.milliosmoles())
+  }
 }
 
 pub fn Row.new(slide: Int, solution: Solution, cells: [Cell]) -> Row {
@@ -54,3 +59,8 @@ pub spec fn Row.describes(self, slide: Int, solution: Solution, cells: [Cell]) -
 }
 
 pub fn Row.unbroken(self) -> Int { @turgid + @limp + @plasmolyzed }
+
+// The percentage of the unbroken cells that are plasmolyzed.
+pub fn Row.percent(self) -> Text {
+  Fraction { above: 100 * @plasmolyzed, below: @unbroken() }.to_fixed(1)
+}

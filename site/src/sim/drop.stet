@@ -10,9 +10,9 @@ const lasting_steps = 36
 
 // `particles` is how many each unit of its solute dissolves into.
 pub table Liquid | label: Str | particles: Size {
-  water | "water" | 0
-  brine | "brine" | 2
-  syrup | "sugar" | 1
+  water          | "water"    | 0
+  brine          | "brine"    | 2
+  syrup          | "sugar"    | 1
 }
 
 // What's in the pipette. Pure water ignores `millimolar`.

@@ -107,9 +107,13 @@ spec fn Hand.is_idle(self) -> Bool { @next_tool() == :look and @scratch.is_empty
 
 // Whether the hand is holding a pipette down at a place, and has nothing else left to do.
 pub spec fn Hand.is_dripping(self, solution: Solution, place: Vec2) -> Bool {
-  @tool.liquid == solution.liquid and @millimolar == solution.millimolar
-    and @is_down and @next_tool() == @tool and @scratch.is_empty()
-    and identical(@place, some(place)) and identical(@next_place(), some(place))
+  @tool.liquid == solution.liquid
+    and @millimolar == solution.millimolar
+    and @is_down
+    and @next_tool() == @tool
+    and @scratch.is_empty()
+    and identical(@place, some(place))
+    and identical(@next_place(), some(place))
 }
 
 pub fn Hand.step(edit self, edit world: World) {

@@ -1,0 +1,9 @@
+// Keeps the results in the browser, where it allows that, and otherwise until the page is left.
+import storage
+import ./results { Results }
+import ./row { Row }
+
+live saved = storage.slot("results", Results())
+pub live kept: Results = @saved.value
+
+pub fn record(row: Row) { @saved.change(it => it.add(row)) }

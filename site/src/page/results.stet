@@ -1,0 +1,22 @@
+// The rows that have been recorded, oldest first.
+import json { Json }
+import ./row { Row }
+
+// An id is never used again, so that deleting a row can't take another that has moved into its place.
+pub data Entry { key id: Size, row: Row }
+
+pub type Results { pub readonly entries: List<Entry> = [], next_id: Size = 0 }
+  claim every entry in @entries { entry.id < @next_id }
+
+pub Results is Json
+
+pub fn Results.new() -> Results { Results {} }
+
+pub fn Results.rows(self) -> List<Row> { @entries.map(entry => entry.row) }
+
+pub fn Results.add(edit self, row: Row) {
+  claim @entries == old @entries + [Entry { id: old @next_id, row }]
+
+  @entries.push(Entry { id: @next_id, row })
+  @next_id += 1
+}
