@@ -81,7 +81,7 @@ aside .soak { gap: 0; margin: -8px -18px; padding: 8px 18px; background: #201828
 .census ul { display: grid; grid-template-columns: 1fr 1fr; margin: 0; padding: 0; list-style: none; font-size: 13px; }
 .census li { margin: 0; }
 
-.ledger { --card: #201828; --background: #201828; --popover: #201828; width: min(860px, 94vw); max-width: none; background: #201828; }
+.ledger, .report { --card: #201828; --background: #201828; --popover: #201828; width: min(860px, 94vw); max-width: none; background: #201828; }
 
 @media (max-aspect-ratio: 1) {
   main { height: 100dvh; grid-template: min(92vw, 60dvh) minmax(0, 1fr) / minmax(0, 1fr); }

@@ -1,9 +1,15 @@
 // The page: the microscope's stage, and a panel beside it.
+import widgets/dialog
 import widgets/shortcuts
 import widgets/tooltips
 import ./page/bench
 import ./page/gauges { CellGauge, Census }
 import ./page/ledger { Ledger }
+import ./page/logbook
+import ./page/report { Report }
+import ./page/results { Results }
+import ./page/soak { Soak }
+import ./page/row { Row }
 import ./page/soak_bar { SoakBar }
 import ./page/stage { Stage }
 import ./page/tray { Tray }
@@ -25,9 +31,15 @@ claim never uses Slide.mount except [World.new]
 claim never uses Slide.soak except [Site.step]
 claim never uses Slide.blot except [Paper.step]
 
+// Only a soak makes a row, and the rows are cleared only after a yes.
+claim never uses Row.new except [Soak.step]
+claim before logbook.clear() { dialog.confirm returned true }
+claim never uses Results.clear except [logbook.clear]
+
 view Page() {
   var listener = shortcuts.Listener()
   var shows_ledger = false
+  var shows_results = false
 
   <main
     class="dark"
@@ -37,7 +49,7 @@ view Page() {
     <aside>
       <h1>"Onion Skin and Salt"</h1>
       <Tray/>
-      <SoakBar/>
+      <SoakBar on.results={@shows_results = true}/>
       if bench.reading is some(reading) { <CellGauge reading={reading} history={bench.history}/> }
       <Census tallies={bench.census}/>
       <footer>
@@ -52,6 +64,8 @@ view Page() {
     if @shows_ledger {
       <Ledger rows={bench.accounts} on.close={@shows_ledger = false}/>
     }
+    if @shows_results { <Report on.close={@shows_results = false}/> }
+    <dialog.ConfirmDialog/>
     <tooltips.Tooltips/>
   </main>
 }

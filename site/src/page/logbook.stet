@@ -7,3 +7,7 @@ live saved = storage.slot("results", Results())
 pub live kept: Results = @saved.value
 
 pub fn record(row: Row) { @saved.change(it => it.add(row)) }
+
+pub fn delete(id: Int) { @saved.change(it => it.delete(id)) }
+
+pub fn clear() { @saved.change(it => it.clear()) }

@@ -20,3 +20,15 @@ pub fn Results.add(edit self, row: Row) {
   @entries.push(Entry { id: @next_id, row })
   @next_id += 1
 }
+
+pub fn Results.delete(edit self, id: Int) {
+  claim @entries == (old @entries).filter(entry => entry.id != id)
+
+  @entries.retain(entry => entry.id != id)
+}
+
+pub fn Results.clear(edit self) {
+  claim @entries.is_empty()
+
+  @entries.clear()
+}

@@ -4,7 +4,7 @@ import ./bench
 import ./fraction { molar }
 import ./soak { Ending }
 
-pub view SoakBar() {
+pub view SoakBar(on.results) {
   live is_running = bench.soaking is not none
 
   <section class="soak" class.running={@is_running} aria-label="Soaking">
@@ -15,6 +15,7 @@ pub view SoakBar() {
       >
         if @is_running { "Stop" } else { "Soak" }
       </button>
+      <button on.click={on.results()}>"Results"</button>
     </div>
     <p role="status">
       if bench.soaking is some(running) {

@@ -1,0 +1,39 @@
+// A dialog with what the soaks have found.
+import browser
+import widgets/dialog
+import ./logbook
+import ./sheet { Sheet }
+
+pub view Report(on.close) {
+  live entries = logbook.kept.entries
+
+  <dialog.Dialog class="report" aria-label="Results" on.close={on.close()}>
+    <h2>"How strong is the sap?"</h2>
+    <Sheet entries={@entries} on.delete={logbook.delete(value)}/>
+    <footer>
+      <button disabled={@entries.is_empty()} on.click={ask_to_clear()}>"Clear all"</button>
+      <button disabled={@entries.is_empty()} on.click={download()}>"Download"</button>
+      <button id="close-report" on.click={on.close()}>"Close"</button>
+    </footer>
+  </dialog.Dialog>
+}
+
+action ask_to_clear() {
+  skip if running
+
+  if await dialog.confirm(
+    "Clear all the rows?",
+    "This can't be undone.",
+    accept: "Clear",
+    is_destructive: true,
+  ) {
+    logbook.clear()
+    Window.focus("close-report")
+  }
+}
+
+fn download() {
+  Files.download(
+    File([sheet.to_csv(logbook.kept.entries)], "onion-skin-results.csv", type: "text/csv")
+  )
+}
