@@ -3,8 +3,9 @@ import ../rules/cell { Cell }
 import ../rules/mix { Mix, water_millimolar }
 import ../sim/world { World }
 
-// At room temperature, a thousand milliosmoles of dissolved particles pull with this many bars.
-const bars_per_osmole = 24.4
+// At room temperature, a thousand milliosmoles of dissolved particles pull with 24.4 bars.
+pub const decibars_per_osmole = 244
+const bars_per_osmole = F64(decibars_per_osmole) / 10.0
 
 // A cell is called balanced when its pull is off by no more than this many milliosmoles.
 const balance_slack = 4

@@ -1,14 +1,24 @@
 // A dialog with what the soaks have found.
 import browser
 import widgets/dialog
+import ./answer { Answer }
+import ./curve
 import ./logbook
 import ./sheet { Sheet }
 
 pub view Report(on.close) {
   live entries = logbook.kept.entries
+  live sugar = curve.points(logbook.kept.rows(), :syrup)
+  live brine = curve.points(logbook.kept.rows(), :brine)
 
   <dialog.Dialog class="report" aria-label="Results" on.close={on.close()}>
     <h2>"How strong is the sap?"</h2>
+    <div class="findings">
+      <div class="stack">
+        <Answer liquid={:syrup} line={@sugar}/>
+        <Answer liquid={:brine} line={@brine}/>
+      </div>
+    </div>
     <Sheet entries={@entries} on.delete={logbook.delete(value)}/>
     <footer>
       <button disabled={@entries.is_empty()} on.click={ask_to_clear()}>"Clear all"</button>

@@ -119,3 +119,70 @@ test "saved rows that make no sense are left out, and the page still works" {
   ])
   expect tab.is_visible("There are no rows yet.")
 }
+
+// ## The answer
+
+const no_sugar = "To get a point, choose the sugar pipette and a strength, and press Soak."
+const no_brine = "To get a point, choose the brine pipette and a strength, and press Soak."
+
+const try_weaker =
+  "Even the weakest plasmolyzed more than half of the cells. Try a weaker solution."
+
+const try_stronger = "No point reaches 50% yet. Try a stronger solution."
+const rough = "That's rough, so try a strength in between."
+
+fn answers(tab: BrowserTab) -> List<Text> {
+  [tab.texts(css(".answer.syrup p")).join(" "), tab.texts(css(".answer.brine p")).join(" ")]
+}
+
+test "the answer says what to try next, and water counts for both liquids" {
+  tab = open_results([saved_row("syrup", 400, 48), saved_row("water", 0, 0)])
+  expect tab.texts(css(".answer h3")) == ["Half point in sugar", "Half point in brine"]
+  expect answers(tab)
+    == ["0.279 mol/L, 279 mOsm, 6.8 bar It's between 0.00 and 0.40 mol/L. {rough}", try_stronger]
+
+  tab.click("Delete row 2")
+  expect answers(tab) == [try_weaker, no_brine]
+  tab.click("Delete row 1")
+  expect answers(tab) == [no_sugar, no_brine]
+}
+
+test "the answer adds up the rows of one strength, and brine's is half of sugar's" {
+  tab = open_results([
+    saved_row("syrup", 380, 40),
+    saved_row("syrup", 340, 22),
+    saved_row("brine", 170, 22),
+    saved_row("brine", 190, 40),
+    saved_row("syrup", 380, 40, of: 65, slide: 2),
+  ])
+  in_brine = "0.183 mol/L, 366 mOsm, 8.9 bar It's between 0.17 and 0.19 mol/L."
+  expect answers(tab)
+    == ["0.365 mol/L, 365 mOsm, 8.9 bar It's between 0.34 and 0.38 mol/L.", in_brine]
+
+  tab.click("Delete row 5")
+  expect answers(tab)
+    == ["0.366 mol/L, 366 mOsm, 8.9 bar It's between 0.34 and 0.38 mol/L.", in_brine]
+}
+
+// Sugar's gap is 50 mOsm, and brine's is 60. Brine's half point is 187.5 mmol/L, or 9.15 bar.
+test "an answer is rough beyond 50 mOsm, and each unit is rounded by itself, with halves going up" {
+  tab = open_results([
+    saved_row("syrup", 320, 20, of: 60),
+    saved_row("syrup", 370, 60, of: 60),
+    saved_row("brine", 180, 20, of: 60),
+    saved_row("brine", 210, 60, of: 60),
+  ])
+  expect answers(tab) == [
+    "0.333 mol/L, 333 mOsm, 8.1 bar It's between 0.32 and 0.37 mol/L.",
+    "0.188 mol/L, 375 mOsm, 9.2 bar It's between 0.18 and 0.21 mol/L. {rough}",
+  ]
+}
+
+// Brine's row is shown as 50.0%, but is just under that.
+test "a point at exactly 50% is the answer, even with none before it" {
+  tab = open_results([saved_row("syrup", 360, 33, of: 66), saved_row("brine", 180, 1000, of: 2001)])
+  expect answers(tab) == [
+    "0.360 mol/L, 360 mOsm, 8.8 bar Exactly half of the cells were plasmolyzed there.",
+    try_stronger,
+  ]
+}
