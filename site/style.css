@@ -83,6 +83,27 @@ aside .soak { gap: 0; margin: -8px -18px; padding: 8px 18px; background: #201828
 
 .ledger, .report { --card: #201828; --background: #201828; --popover: #201828; width: min(860px, 94vw); max-width: none; background: #201828; }
 
+.report h2 { flex: 1 0 16em; margin: 0; }
+.report .syrup { --tint: var(--syrup); }
+.report .brine { --tint: var(--brine); }
+.findings { display: grid; grid-template-columns: repeat(auto-fit, minmax(min(260px, 100%), 1fr)); gap: 12px 28px; align-items: center; }
+.answer h3 { margin: 0 0 2px; font-size: 15px; color: var(--tint); }
+.answer p { margin: 0; }
+.answer strong { font-size: 17px; }
+
+.graph { margin: 0; }
+.graph > svg { display: block; width: 100%; height: auto; }
+.graph text { fill: #cfc2dd; font-size: 12px; text-anchor: middle; }
+.graph text.percent { text-anchor: end; }
+.graph text.half { fill: #fff; font-weight: 700; }
+.graph .rule { stroke: #382b45; }
+.graph .rule.half { stroke: #cfc2dd; }
+.graph figcaption { display: flex; justify-content: center; gap: 20px; }
+.graph figcaption svg { display: inline; width: 48px; height: 12px; margin-right: 6px; }
+.series { fill: none; stroke: var(--tint); stroke-width: 1.5; }
+.series circle { fill: var(--tint); }
+.series.brine polyline { stroke-dasharray: 5 4; }
+
 @media (max-aspect-ratio: 1) {
   main { height: 100dvh; grid-template: min(92vw, 60dvh) minmax(0, 1fr) / minmax(0, 1fr); }
   .tools { grid-template-columns: repeat(6, 1fr); }

@@ -8,8 +8,12 @@ pub view Answer(liquid: Liquid, line: [Point]) {
   <section class="answer {liquid.name}">
     <h3>"Half point in {liquid.label}"</h3>
     match curve.half_point(line) {
-      :no_points => <p>"To get a point, choose the {liquid.label} pipette and a strength, and press Soak."</p>
-      :try_weaker => <p>"Even the weakest plasmolyzed more than half of the cells. Try a weaker solution."</p>
+      :no_points => <p>
+        "To get a point, choose the {liquid.label} pipette and a strength, and press Soak."
+      </p>
+      :try_weaker => <p>
+        "Even the weakest plasmolyzed more than half of the cells. Try a weaker solution."
+      </p>
       :try_stronger => <p>"No point reaches 50% yet. Try a stronger solution."</p>
       :exactly(millimolar) => {
         <p><strong>{in_each_unit(liquid, Fraction { above: millimolar, below: 1 })}</strong></p>
@@ -19,7 +23,9 @@ pub view Answer(liquid: Liquid, line: [Point]) {
         <p><strong>{in_each_unit(liquid, half)}</strong></p>
         <p>
           "It's between {molar(weaker)} and {molar(stronger)} mol/L."
-          if curve.is_rough(liquid, weaker, stronger) { " That's rough, so try a strength in between." }
+          if curve.is_rough(liquid, weaker, stronger) {
+            " That's rough, so try a strength in between."
+          }
         </p>
       }
     }

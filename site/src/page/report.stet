@@ -3,6 +3,7 @@ import browser
 import widgets/dialog
 import ./answer { Answer }
 import ./curve
+import ./graph { Graph }
 import ./logbook
 import ./sheet { Sheet }
 
@@ -12,19 +13,21 @@ pub view Report(on.close) {
   live brine = curve.points(logbook.kept.rows(), :brine)
 
   <dialog.Dialog class="report" aria-label="Results" on.close={on.close()}>
-    <h2>"How strong is the sap?"</h2>
+    // The buttons come first, since the table may be long.
+    <header class="row">
+      <h2>"How strong is the sap?"</h2>
+      <button disabled={@entries.is_empty()} on.click={download()}>"Download"</button>
+      <button disabled={@entries.is_empty()} on.click={ask_to_clear()}>"Clear all"</button>
+      <button id="close-report" autofocus on.click={on.close()}>"Close"</button>
+    </header>
     <div class="findings">
+      <Graph sugar={@sugar} brine={@brine}/>
       <div class="stack">
         <Answer liquid={:syrup} line={@sugar}/>
         <Answer liquid={:brine} line={@brine}/>
       </div>
     </div>
     <Sheet entries={@entries} on.delete={logbook.delete(value)}/>
-    <footer>
-      <button disabled={@entries.is_empty()} on.click={ask_to_clear()}>"Clear all"</button>
-      <button disabled={@entries.is_empty()} on.click={download()}>"Download"</button>
-      <button id="close-report" on.click={on.close()}>"Close"</button>
-    </footer>
   </dialog.Dialog>
 }
 

@@ -1,5 +1,6 @@
 import json
 import test_tabs { BrowserTab, css, open_blank_tab, open_tab }
+import ../sim/drop { Liquid }
 
 with test_tabs
 
@@ -185,4 +186,71 @@ test "a point at exactly 50% is the answer, even with none before it" {
     "0.360 mol/L, 360 mOsm, 8.8 bar Exactly half of the cells were plasmolyzed there.",
     try_stronger,
   ]
+}
+
+// ## The graph
+
+fn plotted(tab: BrowserTab, liquid: Liquid) -> Text? {
+  line = if liquid == :brine {
+    css(".graph > svg .brine polyline")
+  } else {
+    css(".graph > svg .syrup polyline")
+  }
+
+  tab.attribute(line, "points")
+}
+
+// The plot is 300 wide and 160 high. Sugar's two rows at 0.40 come to 60 of 80.
+test "the graph has a line for each liquid, which both start from water" {
+  tab = open_results([
+    saved_row("syrup", 400, 50, of: 60),
+    saved_row("brine", 150, 15, of: 60),
+    saved_row("syrup", 300, 6, of: 60),
+    saved_row("water", 0, 0),
+    saved_row("syrup", 400, 10, of: 20),
+    saved_row("brine", 1000, 67),
+  ])
+  expect tab.texts(css(".graph .axis")) == ["Strength (mol/L)", "Cells plasmolyzed"]
+  expect tab.texts(css(".graph .percent")) == ["0%", "25%", "50%", "75%", "100%"]
+  expect tab.attribute(css(".graph line.half"), "y1") == "80"
+  expect tab.texts(css(".graph .molar")) == ["0.00", "0.20", "0.40", "0.60", "0.80", "1.00"]
+  expect plotted(tab, :syrup) == "0,160 90,144 120,40"
+  expect plotted(tab, :brine) == "0,160 45,120 300,0"
+  expect tab.count(css(".graph > svg .syrup circle")) == 3
+  expect tab.count(css(".graph > svg .brine rect")) == 3
+
+  tab.click("Delete row 6")
+  expect tab.texts(css(".graph .molar")) == ["0.00", "0.10", "0.20", "0.30", "0.40", "0.50"]
+  expect plotted(tab, :syrup) == "0,160 180,144 240,40"
+}
+
+// ## Fitting it in
+
+test "a long table shows every row" {
+  set_time_limit(5m)
+  tab = open_results(
+    List.filled_by(1200, k => saved_row("syrup", 50 + k % 96 * 10, k % 96 / 2, slide: k + 1))
+  )
+  expect tab.count(css(".report tbody tr")) == 1200 and tab.count(css(".graph > svg circle")) == 96
+  tab.click("Delete row 1200")
+  expect table_rows(tab).last() == "1199 sugar 0.51 0 44 23 2 34.3"
+}
+
+test "the dialog opens at its top, and fits a phone, where a finger can use it" {
+  set_time_limit(5m)
+  tab = open_blank_tab()
+  tab.add_touch_screen()
+  (width, height) = each((320, 480), (667, 375), (960, 560))
+  tab.resize(width, height)
+  tab.store(:local, "results", saved(three_rows() + three_rows()))
+  tab.visit("/")
+  tab.tap("Results")
+  expect tab.bounding_box(css(".report h2")).y > 0.0
+  for part in [css(".graph > svg"), "Close", "Delete row 6"] {
+    box = tab.bounding_box(part)
+    expect box.x >= 0.0 and box.x + box.width <= F64(width)
+  }
+
+  tab.tap("Delete row 6")
+  expect table_rows(tab).size == 5
 }

@@ -2,7 +2,8 @@
 import json { Json }
 import ./row { Row }
 
-// An id is never used again, so that deleting a row can't take another that has moved into its place.
+// An id is never used again, so that deleting a row can't take another that has moved into its
+// place.
 pub data Entry { key id: Size, row: Row }
 
 pub type Results { pub readonly entries: List<Entry> = [], next_id: Size = 0 }

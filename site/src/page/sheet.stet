@@ -21,7 +21,11 @@ data Line {
 }
 
 Line is fields.Fields
-Line is csv.Csv { skip id; skip number }
+
+Line is csv.Csv {
+  skip id
+  skip number
+}
 
 fn lines_of(entries: [Entry]) -> List<Line> {
   List.filled_by(entries.size, k => {
@@ -61,14 +65,23 @@ pub view Sheet(entries: List<Entry>, on.delete: Int) {
     figures("percent_plasmolyzed", "% plasmolyzed"),
     data_table.actions_column("Delete"),
   ]
-  live table = data_table.table(lines_of(entries), line => "{line.id}", @columns, is_paged: false)
+  live one_page = data_table.Query { page_size: max(entries.size, 1) }
+  live table = data_table.table(lines_of(entries), line => "{line.id}", @columns, @one_page)
 
   <data_table.Table table={@table} label="One row for each soak" empty="There are no rows yet.">
     view cell(line, field) {
       if field == "actions" {
-        <button class="icon ghost small" aria-label="Delete row {line.number}" on.click={on.delete(line.id)}>
+        <button
+          class="icon ghost small"
+          aria-label="Delete row {line.number}"
+          on.click={on.delete(line.id)}
+        >
           <Icon name={icons.trash_2}/>
         </button>
+      } else if field == "slide" {
+        // On a phone this heads a card, and has no column's label.
+        <span class="narrow-only">"Slide "</span>
+        "{line.slide}"
       } else {
         {@table.cell_text(line, field)}
       }
