@@ -817,7 +817,7 @@ test "the needle, Stop, Fresh slide and Show me each end a soak with no row" {
   }
 
   tab.click("Water")
-  expect not tab.is_disabled("Soak") and soak_status(tab) == ""
+  expect not tab.is_disabled("Soak") and read_results(tab).0.is_empty()
 }
 
 test "a pipette or the flame ends a paused soak, by every device" {
@@ -875,4 +875,153 @@ test "a soak of a slide that has settled ends within a second" {
   start_soak(tab, "Water")
   wait(1s)
   expect soak_status(tab) == "Recorded a row: 0.0% plasmolyzed in water." and tab.is_visible("Soak")
+  expect read_results(tab).0 == ["1 water 0.00 67 0 0 0 0.0"]
+}
+
+// ## From a soak to its results
+
+// Waits in a tiny window, which is much quicker.
+fn finish_soak(tab: BrowserTab) {
+  tab.resize(100, 120)
+  for _ in 0..75 {
+    if tab.count(css(".soak.running")) == 0 { break }
+    wait(1s)
+  }
+
+  tab.resize(960, 560)
+  expect soak_status(tab).starts_with("Recorded a row")
+}
+
+// Reads the rows, and then each liquid's answer.
+fn read_results(tab: BrowserTab) -> (List<Text>, List<Text>) {
+  tab.click("Results")
+  found = (tab.texts(css(".report tbody tr:has(button)")), tab.texts(css(".answer h3 + p")))
+  tab.click("Close")
+  found
+}
+
+fn soak_in(tab: BrowserTab, tool: Str, millimolar: Int? = none) {
+  start_soak(tab, tool, millimolar)
+  finish_soak(tab)
+}
+
+const first_row = "1 sugar 0.40 0 19 48 0 71.6"
+
+test "soaks in sugar and in water give two rows, a rough half point and a file" {
+  set_time_limit(16m)
+  tab = open_microscope()
+  soak_in(tab, "Sugar", 400)
+  expect soak_status(tab) == "Recorded a row: 71.6% plasmolyzed in 0.40 mol/L sugar."
+  expect tab.texts(css(".census li")) == ["0 turgid", "19 limp", "48 plasmolyzed", "0 broken"]
+  expect_no_dripping(tab)
+  expect papered_edges(tab) == [Edge.right]
+  tab.set_gpu_drawing(false)
+  for row in ledger_rows(tab) {
+    figures = figures_in(row)
+    expect figures[0] == figures[1..4].sum() and figures[4] == 0
+  }
+
+  (rows, answers) = read_results(tab)
+  expect rows == [first_row]
+  expect answers[0].ends_with("Try a weaker solution.") and answers[1].starts_with("To get a point")
+
+  soak_in(tab, "Water")
+  expect read_results(tab).1
+    == ["0.279 mol/L, 279 mOsm, 6.8 bar", "No point reaches 50% yet. Try a stronger solution."]
+  tab.click("Results")
+  tab.click("Download")
+  expect tab.downloads()[0].text().lines() == [
+    "slide,liquid,mol_per_l,turgid,limp,plasmolyzed,broken,percent_plasmolyzed",
+    "1,sugar,0.40,0,19,48,0,71.6",
+    "1,water,0.00,67,0,0,0,0.0",
+  ]
+}
+
+test "the rows of soaks on two slides add up, and outlast a reload" {
+  set_time_limit(16m)
+  tab = open_microscope()
+  for (tool, millimolar) in [("Sugar", 380), ("Sugar", 340), ("Brine", 170), ("Brine", 190)] {
+    soak_in(tab, tool, millimolar)
+  }
+
+  (in_sugar, in_brine) = ("0.366 mol/L, 366 mOsm, 8.9 bar", "0.183 mol/L, 366 mOsm, 8.9 bar")
+  expect read_results(tab).1 == [in_sugar, in_brine]
+
+  tab.click("Fresh slide")
+  soak_in(tab, "Sugar", 380)
+  (rows, answers) = read_results(tab)
+  expect rows.size == 5 and rows[4].starts_with("2 sugar 0.38 ")
+  for k, ending in ["40 0 59.7", "22 0 32.8", "22 0 32.8", "40 0 59.7", "40 0 61.5"] {
+    expect rows[k].ends_with(ending)
+  }
+
+  expect answers == ["0.365 mol/L, 365 mOsm, 8.9 bar", in_brine]
+
+  tab.reload()
+  expect read_results(tab) == (rows, answers)
+  tab.click("Results")
+  expect tab.count(css(".graph > svg .syrup circle")) == 2
+  tab.click("Delete row 5")
+  expect tab.texts(css(".answer h3 + p")) == [in_sugar, in_brine]
+}
+
+test "a soak's row counts the broken cells, and doesn't change when another breaks" {
+  set_time_limit(16m)
+  tab = open_with("Needle")
+  for place in [grid.middle, bystander] { hold(tab, place, 100ms) }
+  soak_in(tab, "Sugar", 400)
+  tab.click("Needle")
+  wait(200ms)
+  hold(tab, chamber_near(vec2(100, 70)).center, 100ms)
+  expect broken_count(tab) == 3 and read_results(tab).0 == ["1 sugar 0.40 0 18 47 2 72.3"]
+}
+
+test "a soak keeps its solution while the student looks around, and a pause holds it" {
+  set_time_limit(16m)
+  tab = open_microscope()
+  start_soak(tab, "Sugar", 400)
+  wait(1s)
+  tab.click("Brine")
+  tab.type("Strength", "1000")
+  for tool in ["Brine", "Look"] {
+    tab.click(tool)
+    finger_down(tab, vec2(50, 45))
+    wait(100ms)
+    finger_down(tab, vec2(70, 45), finger: 2)
+    finger_move(tab, vec2(80, 45), finger: 2)
+    tab.finger_up(finger: 2)
+    tab.finger_up()
+    wait(400ms)
+  }
+
+  drag(tab, vec2(60, 40), vec2(90, 56))
+  expect read_results(tab).0.is_empty() and not tab.is_disabled("Zoom out")
+
+  tab.click("Pause")
+  expect_no_dripping(tab)
+  expect soak_status(tab) == "Dripping 0.40 mol/L sugar."
+  tab.click("Resume")
+  finish_soak(tab)
+  expect read_results(tab).0 == [first_row] and supplied(tab)[1] == 0
+}
+
+test "a soak's row shows in Results that are open, even if the browser can't store it" {
+  set_time_limit(16m)
+  tab = open_microscope()
+  tab.set_storage_full(true)
+  for count in 1..=2 {
+    start_soak(tab, "Water")
+    tab.click("Results")
+    wait(1s)
+    expect tab.texts(css(".report tbody tr")) == List.filled(count, "1 water 0.00 67 0 0 0 0.0")
+    tab.click("Close")
+  }
+}
+
+test "soaks in two tabs at once both keep their rows" {
+  set_time_limit(16m)
+  (tab, other) = (open_microscope(), open_microscope())
+  for each_tab in [tab, other] { start_soak(each_tab, "Water") }
+  wait(1s)
+  expect read_results(tab).0.size == 2 and read_results(other).0.size == 2
 }
