@@ -14,8 +14,13 @@ fn is_on_line(row: Row, liquid: Liquid) -> Bool { row.liquid == liquid or row.li
 
 // A liquid's points, weakest first.
 pub fn points(rows: [Row], liquid: Liquid) -> List<Point> {
+  claim every k in 1..result.size { result[k - 1].millimolar < result[k].millimolar }
+  claim adds_up(result, rows, liquid)
+
   var line = List<Point>()
-  for row in rows {
+  for done, row in rows {
+    invariant adds_up(line, rows[..done], liquid)
+
     if not is_on_line(row, liquid) { continue }
     at = line.find_where(point => point.millimolar >= row.millimolar) else line.size
     if at < line.size and line[at].millimolar == row.millimolar {
@@ -31,6 +36,28 @@ pub fn points(rows: [Row], liquid: Liquid) -> List<Point> {
   }
 
   line
+}
+
+// Whether the line has, at each strength, just the cells of the rows that count there.
+spec fn adds_up(line: [Point], rows: [Row], liquid: Liquid) -> Bool {
+  every strength: Int {
+    line.sum(point => if point.millimolar == strength { point.plasmolyzed } else { 0 })
+        == rows.sum(row => if counts_at(row, liquid, strength) { row.plasmolyzed } else { 0 })
+      and line.sum(point => if point.millimolar == strength { point.unbroken } else { 0 })
+        == rows.sum(row => if counts_at(row, liquid, strength) {
+          row.turgid + row.limp + row.plasmolyzed
+        } else {
+          0
+        })
+  }
+}
+
+spec fn counts_at(row: Row, liquid: Liquid, strength: Int) -> Bool {
+  if row.liquid == :water {
+    strength == 0
+  } else {
+    row.liquid == liquid and row.millimolar == strength
+  }
 }
 
 // Every strength is in millimoles a liter.

@@ -65,6 +65,8 @@ pub fn Soak.step(edit self, edit world: World, slide_number: Int) -> Ending? {
     identical(world.drops, old world.drops)
   }
 
+  claim before World.drip(_, at, _) { identical(at, vec2(4, 52)) }
+
   // It breaks no cell, and doesn't warm the glass.
   claim world.slide.cells.size == cells.size and identical(world.warmth, old world.warmth)
   claim every id in 0..cells.size { world.slide.cells[id].membrane == cells[id].membrane }

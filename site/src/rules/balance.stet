@@ -4,6 +4,9 @@ import ./mix { million, water_millimolar }
 
 // Whether a cell's water is within 0.1% of what it would end with.
 pub fn is_settled(cell: Cell, milliosmoles: Size) -> Bool {
+  spec goal = balanced_water(cell, milliosmoles)
+  claim result == (999 * goal <= 1000 * cell.sap.water <= 1001 * goal)
+
   balance = balanced_water(cell, milliosmoles)
   (cell.sap.water - balance).abs() * 1000 <= balance
 }

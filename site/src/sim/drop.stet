@@ -18,7 +18,15 @@ pub table Liquid | label: Str | particles: Size {
 // What's in the pipette. Pure water ignores `millimolar`.
 pub data Solution { liquid: Liquid, millimolar: Size = 0 }
 
-pub fn Solution.milliosmoles(self) -> Size { @millimolar * @liquid.particles }
+pub fn Solution.milliosmoles(self) -> Size {
+  claim result == match @liquid {
+    :water => 0
+    :syrup => @millimolar
+    :brine => 2 * @millimolar
+  }
+
+  @millimolar * @liquid.particles
+}
 
 fn Solution.measure(self, water: Size) -> Mix {
   dissolved = water * @millimolar / water_millimolar
