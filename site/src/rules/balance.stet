@@ -2,37 +2,47 @@
 import ./cell { Cell, wall_stiffness }
 import ./mix { million, water_millimolar }
 
-// Whether a cell's water is within 0.1% of what it would end with.
+// Whether a cell's water is within 0.1% of what it would end with. The pull weakens as the water
+// grows, so it's enough to try the two ends of that range.
 pub fn is_settled(cell: Cell, milliosmoles: Size) -> Bool {
-  spec goal = balanced_water(cell, milliosmoles)
-  claim result == (999 * goal <= 1000 * cell.sap.water <= 1001 * goal)
-
-  balance = balanced_water(cell, milliosmoles)
-  (cell.sap.water - balance).abs() * 1000 <= balance
-}
-
-// The water that a cell would end with, rounded down to a whole unit.
-pub fn balanced_water(cell: Cell, milliosmoles: Size) -> Int {
-  claim result >= 0
-  claim net_pull(cell, result, milliosmoles) >= 0 and net_pull(cell, result + 1, milliosmoles) < 0
-
-  var held = 0, too_much: Int = cell.capacity
-  while can_hold(cell, too_much, milliosmoles) { (held, too_much) = (too_much, too_much * 2) }
-  while too_much - held > 1 {
-    middle = (held + too_much) / 2
-    if can_hold(cell, middle, milliosmoles) { held = middle } else { too_much = middle }
+  claim every goal: Int {
+    if ends_with(cell, goal, milliosmoles) {
+      result == (999 * goal <= 1000 * cell.sap.water <= 1001 * goal)
+    }
   }
 
-  held
+  (least, most) = ((cell.sap.water * 1000).ceil_div(1001), cell.sap.water * 1000 / 999)
+  prove every goal: Int {
+    if ends_with(cell, goal, milliosmoles) {
+      (net_pull(cell, least, milliosmoles) >= 0) == (least <= goal)
+        and (net_pull(cell, most + 1, milliosmoles) >= 0) == (most + 1 <= goal)
+    }
+  } by {
+    pull_weakens(cell, least, goal, milliosmoles)
+    pull_weakens(cell, goal + 1, least, milliosmoles)
+    pull_weakens(cell, most + 1, goal, milliosmoles)
+    pull_weakens(cell, goal + 1, most + 1, milliosmoles)
+  }
+
+  can_hold(cell, least, milliosmoles) and not can_hold(cell, most + 1, milliosmoles)
 }
 
 // Whether the sap, in this much water, would pull at least as hard as the bath and the wall push.
 // Both sides are multiplied out, so that nothing is rounded.
 fn can_hold(cell: Cell, water: Int, milliosmoles: Size) -> Bool {
+  claim result == (net_pull(cell, water, milliosmoles) >= 0)
+
   capacity = i128(cell.capacity)
   bath = capacity * milliosmoles * million
   wall = i128(max(water - cell.capacity, 0)) * wall_stiffness * water_millimolar
   capacity * cell.sap.particles() * water_millimolar * million >= (bath + wall) * water
+}
+
+// Whether this is the water that a cell would end with, rounded down to a whole unit.
+spec fn ends_with(cell: Cell, water: Int, milliosmoles: Int) -> Bool {
+  water >= 0
+    and net_pull(cell, water, milliosmoles) >= 0
+    and net_pull(cell, water + 1, milliosmoles) < 0
 }
 
 // The sap's strength, less the bath's and the wall's pressure, in mOsm times the water and the
@@ -41,4 +51,10 @@ spec fn net_pull(cell: Cell, water: Int, milliosmoles: Int) -> Int {
   (2 * cell.sap.salt + cell.sap.sugar) * 55_500 * cell.capacity
     - milliosmoles * water * cell.capacity
     - max(water - cell.capacity, 0) * 3885 * water
+}
+
+proof fn pull_weakens(cell: Cell, less: Int, more: Int, milliosmoles: Size) {
+  claim if 0 <= less <= more {
+    net_pull(cell, less, milliosmoles) >= net_pull(cell, more, milliosmoles)
+  }
 }
