@@ -47,9 +47,10 @@ main button:hover { background: #403050; }
 .strength { display: flex; align-items: center; gap: 10px; white-space: nowrap; font-variant-numeric: tabular-nums; }
 .strength input { flex: 1; min-width: 0; }
 
-/* The panel may be scrolled, and Stop has to stay in sight. */
+/* The panel may be scrolled, and Stop and what the soak says have to stay in sight. */
 aside .soak { gap: 0; margin: -8px -18px; padding: 8px 18px; background: #201828; font-size: 13px; font-variant-numeric: tabular-nums; }
-.soak.running { position: sticky; inset-block: -18px; z-index: 1; }
+.soak.has-news { position: sticky; inset-block: -18px; z-index: 1; }
+aside:has(.has-news) { scroll-padding-block: min(92px, 40%); }
 .soak .row > button { flex: 1; }
 .soak [role="status"]:not(:empty) { margin-top: 6px; }
 

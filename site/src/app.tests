@@ -869,11 +869,15 @@ test "a soak's progress and Stop stay in sight with the slide, however the panel
   }
 }
 
-test "a soak of a slide that has settled ends within a second" {
+test "a soak of a slide that has settled ends within a second, and says so in sight" {
   set_time_limit(16m)
   tab = open_microscope()
   start_soak(tab, "Water")
+  tab.resize(390, 664)
+  tab.scroll_by(css("aside"), 0.0, 2000.0)
   wait(1s)
+  expect tab.bounding_box(css(".soak [role=status]")).y >= tab.bounding_box(css("aside")).y
+  tab.resize(960, 560)
   expect soak_status(tab) == "Recorded a row: 0.0% plasmolyzed in water." and tab.is_visible("Soak")
   expect read_results(tab).0 == ["1 water 0.00 67 0 0 0 0.0"]
 }
@@ -884,7 +888,7 @@ test "a soak of a slide that has settled ends within a second" {
 fn finish_soak(tab: BrowserTab) {
   tab.resize(100, 120)
   for _ in 0..75 {
-    if tab.count(css(".soak.running")) == 0 { break }
+    if not soak_status(tab).starts_with("Dripping") { break }
     wait(1s)
   }
 
