@@ -19,10 +19,8 @@ import ./soak { Ending, Progress, Soak }
 
 const steps_between_readings = 6
 
-// A soak runs the slide this many times as fast, but takes no extra step once a frame has had this
-// long. So a slow machine goes on answering the student.
+// A soak runs the slide this many times as fast, if there's time.
 const soaking_speed = 4
-const hurrying_time = 25ms
 
 pub var has_gpu: Bool? = none
 pub var student = Hand()
@@ -161,12 +159,12 @@ task play {
       steps_due = min(steps_due + seconds * F64(steps_per_second), 3.25)
     }
 
-    began = Clock.monotonic()
+    deadline = Clock.monotonic() + time_to_hurry(seconds)
     while steps_due >= 1.0 {
       step(edit world, edit notes)
       steps_due -= 1.0
       for _ in 1..soaking_speed {
-        if @soaking is none or Clock.monotonic() - began > hurrying_time { break }
+        if @soaking is none or Clock.monotonic() > deadline { break }
         step(edit world, edit notes)
       }
     }
@@ -176,6 +174,12 @@ task play {
     if has_turned or @is_paused { take_readings(world, notes) }
     show(canvas, world, notes.watched)
   }
+}
+
+// How much of a frame may go on a soak's extra steps. A slow machine has to go on answering the
+// student, but where it's the drawing that's slow, half of a frame is little missed.
+fn time_to_hurry(frame_seconds: F64) -> Duration {
+  Duration.from_ms(max((frame_seconds * 500.0).to_int_clamped(), 25))
 }
 
 fn step(edit world: World, edit notes: Notebook) {

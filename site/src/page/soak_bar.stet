@@ -7,7 +7,11 @@ import ./soak { Ending }
 pub view SoakBar(on.results) {
   live is_running = bench.soaking is not none
 
-  <section class="soak" class.has-news={@is_running or bench.ending is not none} aria-label="Soaking">
+  <section
+    class="soak"
+    class.has-news={@is_running or bench.ending is not none}
+    aria-label="Soaking"
+  >
     <div class="row">
       <button
         disabled={not @is_running and not bench.can_soak}
