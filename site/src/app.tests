@@ -94,7 +94,7 @@ test "a cell pulls away from its wall in brine, and deepens in color" {
   expect color_of(tab, cell.corners[0]).b < 140 and is_orange(color_of(tab, cell.corners[0]))
   expect tab.texts(css(".census li"))
     == ["{skin.peel(1).size} turgid", "0 limp", "0 plasmolyzed", "0 broken"]
-  expect tab.texts(css(".balance span")) == ["Sap 345 mOsm", "Bath 0 mOsm", "Wall 8.4 bar"]
+  expect tab.texts(css(".balance span")) == ["Sap 346 mOsm", "Bath 0 mOsm", "Wall 8.4 bar"]
   expect tab.texts(css(".chart p")) == ["108% full, at 20 °C"]
 
   hold(tab, vec2(4, 52), 6s)

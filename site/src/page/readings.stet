@@ -2,6 +2,7 @@
 import ../rules/cell { Cell }
 import ../rules/mix { Mix, water_millimolar }
 import ../sim/world { World }
+import ./fraction { Fraction }
 
 // At room temperature, a thousand milliosmoles of dissolved particles pull with 24.4 bars.
 pub const decibars_per_osmole = 244
@@ -60,8 +61,8 @@ pub fn Reading.new(world: World, id: Int) -> Reading {
     number: id + 1,
     condition: condition_of(cell),
     percent_full: percent_full(cell),
-    inside: milliosmoles(cell.sap.strength()),
-    outside: milliosmoles(bath.strength()),
+    inside: nearest_milliosmoles(cell.sap),
+    outside: nearest_milliosmoles(bath),
     pressure: milliosmoles(cell.pressure()),
     celsius: world.warmth.hottest(squares),
     verdict: verdict(cell, bath),
@@ -71,6 +72,17 @@ pub fn Reading.new(world: World, id: Int) -> Reading {
 pub fn Reading.bars(self) -> F64 { F64(@pressure) * bars_per_osmole / 1000.0 }
 
 fn milliosmoles(strength: Int) -> Int { strength * water_millimolar / mix.million }
+
+// This doesn't go by `Mix.strength`, which has already been rounded down. A half goes up.
+fn nearest_milliosmoles(liquid: Mix) -> Int {
+  spec twice_exact = 2 * 55_500 * (2 * liquid.salt + liquid.sugar)
+  claim if liquid.water > 0 {
+    (2 * result - 1) * liquid.water <= twice_exact < (2 * result + 1) * liquid.water
+  }
+
+  Fraction { above: liquid.particles(), below: max(liquid.water, 1) }.times(water_millimolar)
+    .rounded()
+}
 
 fn verdict(cell: Cell, bath: Mix) -> Text {
   if cell.membrane == :pricked {

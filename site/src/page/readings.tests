@@ -23,3 +23,14 @@ test "the verdict says which way water is going, and why" {
   expect verdict(shrunken, salted(6000)).starts_with("In balance: the sap")
   expect verdict(shrunken, salted(0)).starts_with("Water is entering")
 }
+
+test "a strength is shown to the nearest milliosmole, with a half going up" {
+  shown = [399_499, 399_500, 399_999, 400_499].map(sugar => nearest_milliosmoles(Mix {
+    water: 55_500_000,
+    sugar,
+  }))
+
+  expect shown == [399, 400, 400, 400]
+  expect nearest_milliosmoles(Mix { water: 55_500_000, salt: 199_750 }) == 400
+  expect nearest_milliosmoles(Mix {}) == 0
+}
