@@ -24,7 +24,7 @@ main { display: grid; grid-template: 100dvh / minmax(0, 1fr) 320px; }
 canvas { display: block; width: 100%; height: 100%; touch-action: none; cursor: crosshair; outline-offset: -3px; }
 canvas.looking { cursor: grab; }
 
-aside { display: flex; flex-direction: column; gap: 14px; padding: 18px; overflow-y: auto; background: #201828; }
+aside { --edge: 18px; display: flex; flex-direction: column; gap: 14px; padding: var(--edge) 18px; overflow-y: auto; background: #201828; }
 aside h1 { margin: 0; font-size: 24px; font-weight: 500; color: #f3d9ee; }
 aside p { margin: 0; }
 aside section { display: grid; gap: 8px; }
@@ -49,7 +49,7 @@ main button:hover { background: #403050; }
 
 /* The panel may be scrolled, and Stop and what the soak says have to stay in sight. */
 aside .soak { gap: 0; margin: -8px -18px; padding: 8px 18px; background: #201828; font-size: 13px; font-variant-numeric: tabular-nums; }
-.soak.has-news { position: sticky; inset-block: -18px; z-index: 1; }
+.soak.has-news { position: sticky; inset-block: calc(-1 * var(--edge)); z-index: 1; }
 aside:has(.has-news) { scroll-padding-block: min(92px, 40%); }
 .soak .row > button { flex: 1; }
 .soak [role="status"]:not(:empty) { margin-top: 6px; }
@@ -109,4 +109,25 @@ aside:has(.has-news) { scroll-padding-block: min(92px, 40%); }
   main { height: 100dvh; grid-template: min(92vw, 60dvh) minmax(0, 1fr) / minmax(0, 1fr); }
   .tools { grid-template-columns: repeat(6, 1fr); }
   .caption { inset: 0 0 auto; padding: 2px 8px; }
+}
+
+/* A short window gets a tighter panel, so that the counts and the last buttons are in sight. */
+@media (aspect-ratio > 1) and (height < 780px) {
+  aside { --edge: 10px; gap: 8px; }
+  aside h1 { font-size: 18px; line-height: 1.2; }
+  aside section { gap: 4px; }
+  aside .soak { margin-block: -4px; padding-block: 4px; }
+  .tools { grid-template-columns: repeat(6, 1fr); gap: 3px; }
+  .tool { padding: 5px 0 2px; font-size: 12px; }
+  .cell, .census { padding-top: 6px; }
+  .cell h2 { font-size: 16px; }
+  .verdict { font-size: 13px; }
+  .chart svg { height: clamp(46px, 100dvh - 514px, 11dvh); }
+  .census ul { display: flex; flex-wrap: wrap; justify-content: space-between; font-size: 12px; }
+  .census .condition::before { margin-right: 3px; }
+}
+
+/* If a wider font takes more lines, it's the cell's reading that gives way, and scrolls. */
+@media (aspect-ratio > 1) and (540px <= height < 780px) {
+  .cell { min-height: 100px; overflow-y: auto; }
 }

@@ -869,6 +869,45 @@ test "a soak's progress and Stop stay in sight with the slide, however the panel
   }
 }
 
+// The parts are in order from the top, so none covers another. The verdict ends the cell's reading.
+fn expect_whole_panel_in_sight(tab: BrowserTab) {
+  var bottom = 0.0
+  for part in [
+    css("aside h1"), css(".soak"), css(".verdict"), css(".census"), css("aside footer"),
+  ] {
+    box = tab.bounding_box(part)
+    expect box.y >= bottom
+    bottom = box.y + box.height
+  }
+
+  counts = [css("li.turgid"), css("li.limp"), css("li.plasmolyzed"), css("li.broken")]
+  for part in counts[..] + ["Pause", "Fresh slide", "Ledger", "Show me"] {
+    box = tab.bounding_box(part)
+    expect box.y >= 0.0 and box.y + box.height <= 560.0
+    expect box.x >= 640.0 and box.x + box.width <= 960.0
+  }
+}
+
+test "at 960 by 560 the whole panel is in sight, in the lesson, during a soak and after it" {
+  set_time_limit(16m)
+  tab = open_microscope()
+  wait(2s)
+  expect tab.is_visible(invitation)
+  expect_whole_panel_in_sight(tab)
+
+  tab.click("Fresh slide")
+  start_soak(tab, "Sugar", 400)
+  wait(1s)
+  expect tab.is_visible("Stop") and tab.count(css(".soak .muted")) == 1
+  expect_whole_panel_in_sight(tab)
+
+  tab.click("Fresh slide")
+  start_soak(tab, "Water")
+  wait(1s)
+  expect soak_status(tab).starts_with("Recorded a row")
+  expect_whole_panel_in_sight(tab)
+}
+
 test "a soak of a slide that has settled ends within a second, and says so in sight" {
   set_time_limit(16m)
   tab = open_microscope()
