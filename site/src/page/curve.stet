@@ -113,8 +113,8 @@ spec fn is_half_at(a: Point, b: Point, strength: Fraction) -> Bool {
 
 // `shortfall` and `excess` are how far the two points are from a half, over one denominator.
 fn crossing(under: Point, over: Point) -> Fraction {
-  shortfall = (under.unbroken - 2 * under.plasmolyzed) * over.unbroken
-  excess = (2 * over.plasmolyzed - over.unbroken) * under.unbroken
+  shortfall = i128(under.unbroken - 2 * under.plasmolyzed) * over.unbroken
+  excess = i128(2 * over.plasmolyzed - over.unbroken) * under.unbroken
   Fraction {
     above: under.millimolar * excess + over.millimolar * shortfall,
     below: shortfall + excess,

@@ -1,6 +1,7 @@
 // A number that's kept exactly, and rounded only to be shown.
 
-pub data Fraction { above: Size, below: Size } where below > 0
+// A half point multiplies one count of cells by another, which for a class's rows can pass 64 bits.
+pub data Fraction { above: i128, below: i128 } where above >= 0 and below > 0
 
 pub fn Fraction.times(self, above: Size, below: Size = 1) -> Fraction {
   require below > 0
@@ -12,7 +13,7 @@ pub fn Fraction.times(self, above: Size, below: Size = 1) -> Fraction {
 pub fn Fraction.rounded(self) -> Int {
   claim 2 * result * @below - @below <= 2 * @above < 2 * result * @below + @below
 
-  (2 * @above + @below) / (2 * @below)
+  Int((2 * @above + @below) / (2 * @below))
 }
 
 pub fn Fraction.to_fixed(self, places: Size) -> Text {

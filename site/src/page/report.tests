@@ -188,6 +188,15 @@ test "a point at exactly 50% is the answer, even with none before it" {
   ]
 }
 
+// The exact answer has the two points' counts multiplied together, and so outgrows 64 bits.
+test "the answer holds for as many cells as files can pool" {
+  tab = open_results(
+    List.filled(100, saved_row("brine", 990, 0, of: 14_976))
+      + List.filled(100, saved_row("brine", 1000, 14_976, of: 14_976))
+  )
+  expect answers(tab)[1] == "0.995 mol/L, 1990 mOsm, 48.6 bar It's between 0.99 and 1.00 mol/L."
+}
+
 // ## The graph
 
 fn plotted(tab: BrowserTab, liquid: Liquid) -> Text? {
