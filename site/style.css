@@ -112,7 +112,7 @@ aside:has(.has-news) { scroll-padding-block: min(92px, 40%); }
 }
 
 /* A short window gets a tighter panel, so that the counts and the last buttons are in sight. */
-@media (aspect-ratio > 1) and (height < 780px) {
+@media (orientation: landscape) and (max-height: 780px) {
   aside { --edge: 10px; gap: 8px; }
   aside h1 { font-size: 18px; line-height: 1.2; }
   aside section { gap: 4px; }
@@ -128,6 +128,6 @@ aside:has(.has-news) { scroll-padding-block: min(92px, 40%); }
 }
 
 /* If a wider font takes more lines, it's the cell's reading that gives way, and scrolls. */
-@media (aspect-ratio > 1) and (540px <= height < 780px) {
+@media (orientation: landscape) and (min-height: 540px) and (max-height: 780px) {
   .cell { min-height: 100px; overflow-y: auto; }
 }
