@@ -10,7 +10,7 @@ import ./readings
 // A cell covers at least one square.
 pub type Count = Int where 0 <= it <= grid.square_count
 
-// Nothing can change a row, and only a settled slide can make one. Water's strength is 0.
+// Nothing can change a row, and only a settled slide or a file can make one. Water's strength is 0.
 pub type Row {
   pub readonly slide: Int,
   pub readonly liquid: Liquid,
@@ -45,6 +45,12 @@ pub fn Row.new(slide: Int, solution: Solution, cells: [Cell]) -> Row {
     plasmolyzed: readings.count(cells, :plasmolyzed),
     broken: readings.count(cells, :broken),
   }
+}
+
+pub fn Row.from_file(slide: Int, liquid: Liquid, millimolar: Size, turgid: Count, limp: Count, plasmolyzed: Count, broken: Count) -> Row {
+  proved require turgid + limp + plasmolyzed > 0 and (liquid != :water or millimolar == 0)
+
+  Row { slide, liquid, millimolar, turgid, limp, plasmolyzed, broken }
 }
 
 // A cell is plasmolyzed when it's less than nine tenths full.

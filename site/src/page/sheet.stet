@@ -27,6 +27,8 @@ Line is csv.Csv {
   skip number
 }
 
+pub const header = csv.column_names<Line>()
+
 fn lines_of(entries: [Entry]) -> List<Line> {
   List.filled_by(entries.size, k => {
     Entry { id, row } = entries[k]
@@ -45,7 +47,7 @@ fn lines_of(entries: [Entry]) -> List<Line> {
   })
 }
 
-// Nobody types any of this, so no cell has to be guarded against running as a formula.
+// A row keeps no text, even from a file, so no cell has to be guarded against running as a formula.
 pub fn to_csv(entries: [Entry]) -> Text {
   var out = csv.Writer.for_programs(',', line_ending: :lf)
   out.write_header<Line>()

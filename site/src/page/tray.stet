@@ -3,6 +3,7 @@ import icons { Icon }
 import widgets/shortcuts
 import ../sim/hand { Tool }
 import ./bench
+import ./slider
 
 table label(tool: Tool) -> Str {
   :brine  => "Brine"
@@ -50,9 +51,9 @@ pub view Tray() {
       <input
         type="range"
         aria-label="Strength"
-        min="50"
-        max="1000"
-        step="10"
+        min={slider.weakest}
+        max={slider.strongest}
+        step={slider.step}
         disabled={@held is not :brine | :syrup}
         value={bench.student.millimolar}
         on.input={bench.set_strength(value)}
