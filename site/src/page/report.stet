@@ -1,6 +1,7 @@
 // A dialog with what the soaks have found.
 import browser
 import widgets/dialog
+import ./add_file { AddFile, FileNews }
 import ./answer { Answer }
 import ./curve
 import ./graph { Graph }
@@ -12,14 +13,21 @@ pub view Report(on.close) {
   live sugar = curve.points(logbook.kept.rows(), :syrup)
   live brine = curve.points(logbook.kept.rows(), :brine)
 
-  <dialog.Dialog class="report" aria-label="Results" on.close={on.close()}>
+  fn close() {
+    add_file.forget_outcome()
+    on.close()
+  }
+
+  <dialog.Dialog class="report" aria-label="Results" on.close={close()}>
     // The buttons come first, since the table may be long.
     <header class="row">
       <h2>"How strong is the sap?"</h2>
       <button disabled={@entries.is_empty()} on.click={download()}>"Download"</button>
+      <AddFile/>
       <button disabled={@entries.is_empty()} on.click={ask_to_clear()}>"Clear all"</button>
-      <button id="close-report" autofocus on.click={on.close()}>"Close"</button>
+      <button id="close-report" autofocus on.click={close()}>"Close"</button>
     </header>
+    <FileNews/>
     <div class="findings">
       <Graph sugar={@sugar} brine={@brine}/>
       <div class="stack">
@@ -41,6 +49,7 @@ action ask_to_clear() {
     is_destructive: true,
   ) {
     logbook.clear()
+    add_file.forget_outcome()
     Window.focus("close-report")
   }
 }

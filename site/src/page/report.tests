@@ -263,3 +263,144 @@ test "the dialog opens at its top, and fits a phone, where a finger can use it" 
   tab.tap("Delete row 6")
   expect table_rows(tab).size == 5
 }
+
+// ## Adding a file
+
+const header = "slide,liquid,mol_per_l,turgid,limp,plasmolyzed,broken,percent_plasmolyzed"
+const file_a = "{header}\n1,sugar,0.34,29,16,22,0,32.8\n1,sugar,0.38,10,17,40,0,59.7\n"
+
+const rows_of_b =
+  "2,sugar,0.38,6,19,40,0,61.5\n3,brine,0.17,33,17,18,0,26.5\n3,brine,0.19,9,21,38,0,55.9\n"
+
+const file_b = "{header}\n{rows_of_b}"
+
+// Returns what the page says about it.
+fn choose(tab: BrowserTab, name: Str, contents: [u8]) -> Text {
+  tab.add_file(name, "text/csv", contents)
+  tab.type(css("input[type=file]"), name)
+  tab.texts(css(".file-news")).join("")
+}
+
+fn downloaded(tab: BrowserTab) -> Text {
+  tab.click("Download")
+  tab.downloads().last()?.text() else panic("nothing was downloaded")
+}
+
+fn half_points(tab: BrowserTab) -> List<Text> { tab.texts(css(".answer strong")) }
+
+test "files add their rows in order, repeats too, and those are like any others" {
+  tab = open_results([])
+  expect choose(tab, "a.csv", file_a) == "Added 2 rows from a.csv."
+  expect half_points(tab) == ["0.366 mol/L, 366 mOsm, 8.9 bar"] and downloaded(tab) == file_a
+
+  expect choose(tab, "b.csv", file_b) == "Added 3 rows from b.csv."
+  in_brine = "0.186 mol/L, 372 mOsm, 9.1 bar"
+  expect half_points(tab) == ["0.365 mol/L, 365 mOsm, 8.9 bar", in_brine]
+  expect table_rows(tab).size == 5 and downloaded(tab) == file_a + rows_of_b
+  expect tab.count(css(".graph > svg circle")) == 2 and tab.count(css(".graph > svg rect")) == 2
+
+  expect choose(tab, "b.csv", file_b) == "Added 3 rows from b.csv."
+  expect half_points(tab) == ["0.364 mol/L, 364 mOsm, 8.9 bar", in_brine]
+
+  tab.reload()
+  tab.click("Results")
+  expect table_rows(tab).size == 8 and downloaded(tab) == file_a + rows_of_b + rows_of_b
+  for _ in 0..3 { tab.click("Delete row 3") }
+  expect downloaded(tab) == file_a + rows_of_b
+}
+
+test "a file may have been through a spreadsheet" {
+  tab = open_results([])
+  lines: List<Text> = [header, `1,"sugar",0.4,0,18,47,2,72`, "1,water,0,67,0,0,0,", "", "", ""]
+  expect choose(tab, "c.csv", "\u{feff}" + lines.join("\r\n")) == "Added 2 rows from c.csv."
+  expect downloaded(tab) == "{header}\n1,sugar,0.40,0,18,47,2,72.3\n1,water,0.00,67,0,0,0,0.0\n"
+  expect answers(tab)[0]
+    == "0.277 mol/L, 277 mOsm, 6.7 bar It's between 0.00 and 0.40 mol/L. {rough}"
+
+  // Windows writes a no-break space as this byte, which isn't UTF-8.
+  expect choose(tab, "d.csv", concat(["{header}\n1,water,0,67,0,0,0,0", [0xa0], "%"]))
+    == "Added 1 row from d.csv."
+}
+
+test "a file that's at fault adds nothing, and the page says where and why" {
+  tab = open_results([])
+  _ = choose(tab, "a.csv", file_a)
+  before = tab.stored(:local, "results")
+  cases: List<(Text, Text)> = [
+    (
+      file_b.replace("brine,0.17", "vinegar,0.17"),
+      "Line 3 has an unknown liquid. It should be sugar, brine or water.",
+    ),
+    (file_b.replace("6,19,", "6,,"), "Line 2 has no limp count."),
+    (rows_of_b, "Line 1 isn't the header, which should be {header}."),
+    ("{header}\n", "It has no rows."),
+    ("", "It has no rows."),
+    (file_b + "Total", "Line 5 has 1 field, and should have 8."),
+    (file_b + `"`, "Line 5 can't be read as CSV: a quote isn't closed."),
+    (
+      file_b.replace(",38,", ",3.8,"),
+      "Line 4 has a plasmolyzed count that isn't a whole number, 0 or more.",
+    ),
+    (
+      file_b.replace(",33,", ",33333,"),
+      "Line 3 has a turgid count that's more than a slide could hold.",
+    ),
+    (
+      file_b.replace("0.17", "17"),
+      "Line 3 has a strength that isn't from 0.05 to 1.00 mol/L, in steps of 0.01.",
+    ),
+    (file_b.replace("sugar", "water"), "Line 2 has water with a strength that isn't 0."),
+    (
+      file_b.replace("6,19,40,0", "0,0,0,65"),
+      "Line 2 has no unbroken cells, so it has no percentage.",
+    ),
+  ]
+  for (contents, reason) in cases {
+    expect choose(tab, "b.csv", contents) == "Nothing was added from b.csv. {reason}"
+    expect table_rows(tab) == ["1 sugar 0.34 29 16 22 0 32.8", "1 sugar 0.38 10 17 40 0 59.7"]
+    expect tab.stored(:local, "results") == before
+  }
+}
+
+test "a file may have 500 rows, however many there are already, but not 501" {
+  set_time_limit(5m)
+  tab = open_results([])
+  line = "1,sugar,0.34,29,16,22,0,32.8\n"
+  expect choose(tab, "501.csv", "{header}\n{line.repeat(501)}")
+    == "Nothing was added from 501.csv. It has more than 500 rows."
+  expect tab.is_visible("There are no rows yet.")
+  for total in [500, 1000] {
+    expect choose(tab, "500.csv", "{header}\n{line.repeat(500)}") == "Added 500 rows from 500.csv."
+    expect downloaded(tab) == "{header}\n{line.repeat(total)}"
+  }
+}
+
+test "what's said of a file goes when the rows are cleared or the dialog is closed" {
+  tab = open_results([])
+  _ = choose(tab, "a.csv", file_a)
+  expect tab.is_visible("Added 2 rows from a.csv.")
+  for button in each(["Clear all", "Clear"], ["Close", "Results"]) { tab.click(button) }
+  expect not tab.is_visible("Added 2 rows from a.csv.")
+}
+
+test "a file's rows follow those that another tab has added unheard" {
+  (tab, other) = (open_results([]), open_results([]))
+  _ = choose(other, "a.csv", file_a)
+  with_a = tab.stored(:local, "results")
+  tab.store(:local, "results", saved([]))
+  tab.store(:local, "results", with_a, is_heard: false)
+
+  _ = choose(tab, "b.csv", file_b)
+  expect downloaded(tab) == file_a + rows_of_b and downloaded(other) == file_a + rows_of_b
+}
+
+test "if the browser is full, a file's rows all show, and none of them is saved" {
+  tab = open_results([])
+  _ = choose(tab, "a.csv", file_a)
+  tab.set_storage_full(true)
+  _ = choose(tab, "b.csv", file_b)
+  expect downloaded(tab) == file_a + rows_of_b
+  tab.reload()
+  tab.click("Results")
+  expect downloaded(tab) == file_a
+}

@@ -22,6 +22,10 @@ pub fn Results.add(edit self, row: Row) {
   @next_id += 1
 }
 
+pub fn Results.add_all(edit self, rows: [Row]) {
+  for row in rows { @add(row) }
+}
+
 pub fn Results.delete(edit self, id: Int) {
   claim @entries == (old @entries).filter(entry => entry.id != id)
 

@@ -47,7 +47,15 @@ pub fn Row.new(slide: Int, solution: Solution, cells: [Cell]) -> Row {
   }
 }
 
-pub fn Row.from_file(slide: Int, liquid: Liquid, millimolar: Size, turgid: Count, limp: Count, plasmolyzed: Count, broken: Count) -> Row {
+pub fn Row.from_file(
+  slide: Int,
+  liquid: Liquid,
+  millimolar: Size,
+  turgid: Count,
+  limp: Count,
+  plasmolyzed: Count,
+  broken: Count,
+) -> Row {
   proved require turgid + limp + plasmolyzed > 0 and (liquid != :water or millimolar == 0)
 
   Row { slide, liquid, millimolar, turgid, limp, plasmolyzed, broken }
