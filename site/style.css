@@ -84,8 +84,9 @@ aside:has(.has-news) { scroll-padding-block: min(92px, 40%); }
 
 .ledger, .report { --card: #201828; --background: #201828; --popover: #201828; width: min(860px, 94vw); max-width: none; background: #201828; }
 
-.report h2 { flex: 1 0 16em; margin: 0; }
+.report h2 { flex: 1 1 16em; margin: 0; }
 .file-news { margin: 0; overflow-wrap: anywhere; }
+.file-news:not(:empty) { margin-bottom: 12px; }
 .report .syrup { --tint: var(--syrup); }
 .report .brine { --tint: var(--brine); }
 .findings { display: grid; grid-template-columns: repeat(auto-fit, minmax(min(260px, 100%), 1fr)); gap: 12px 28px; align-items: center; }

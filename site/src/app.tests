@@ -1048,6 +1048,34 @@ test "a soak keeps its solution while the student looks around, and a pause hold
   expect read_results(tab).0 == [first_row] and supplied(tab)[1] == 0
 }
 
+test "a soak goes on while a file is added, and its row comes after the file's" {
+  set_time_limit(16m)
+  tab = open_microscope()
+  start_soak(tab, "Sugar", 400)
+  wait(1s)
+  tab.click("Results")
+  tab.add_file(
+    "a.csv",
+    "text/csv",
+    """
+      slide,liquid,mol_per_l,turgid,limp,plasmolyzed,broken,percent_plasmolyzed
+      1,sugar,0.34,29,16,22,0,32.8
+      1,sugar,0.38,10,17,40,0,59.7
+      """,
+  )
+  tab.type(css("input[type=file]"), "a.csv")
+  expect tab.is_visible("Added 2 rows from a.csv.")
+  tab.click("Close")
+  expect soak_status(tab) == "Dripping 0.40 mol/L sugar."
+
+  finish_soak(tab)
+  expect read_results(tab).0
+    == ["1 sugar 0.34 29 16 22 0 32.8", "1 sugar 0.38 10 17 40 0 59.7", first_row]
+  expect tab.texts(css(".cell h2, .balance span"))
+    == ["Cell 25", "Sap 400 mOsm", "Bath 400 mOsm", "Wall 0.0 bar"]
+  expect_whole_panel_in_sight(tab)
+}
+
 test "a soak's row shows in Results that are open, even if the browser can't store it" {
   set_time_limit(16m)
   tab = open_microscope()

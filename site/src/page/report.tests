@@ -375,6 +375,30 @@ test "a file may have 500 rows, however many there are already, but not 501" {
   }
 }
 
+test "the keys and a finger reach Add file, and until a file is chosen nothing happens" {
+  set_time_limit(5m)
+  tab = open_blank_tab()
+  tab.add_touch_screen()
+  tab.resize(320, 480)
+  tab.visit("/")
+  tab.tap("Results")
+  if each("keys", "finger") == "keys" {
+    tab.press("shift+tab")
+    tab.press("enter")
+  } else {
+    tab.tap("Add file")
+  }
+
+  expect tab.is_focused("Add file") and tab.is_visible("There are no rows yet.")
+  expect tab.texts(css(".file-news")).join("") == ""
+
+  // The longest message fits a phone.
+  expect choose(tab, "b.csv", rows_of_b).ends_with("{header}.")
+  box = tab.bounding_box(css(".file-news"))
+  expect box.y + box.height <= 480.0 and not tab.overflows_horizontally(css(".report"))
+  expect choose(tab, "a.csv", file_a) == "Added 2 rows from a.csv." and tab.is_focused("Add file")
+}
+
 test "what's said of a file goes when the rows are cleared or the dialog is closed" {
   tab = open_results([])
   _ = choose(tab, "a.csv", file_a)
