@@ -10,6 +10,7 @@ import ./page/report { Report }
 import ./page/results { Results }
 import ./page/soak { Soak }
 import ./page/row { Row }
+import ./page/row_file
 import ./page/soak_bar { SoakBar }
 import ./page/stage { Stage }
 import ./page/tray { Tray }
@@ -31,8 +32,12 @@ claim never uses Slide.mount except [World.new]
 claim never uses Slide.soak except [Site.step]
 claim never uses Slide.blot except [Paper.step]
 
-// Only a soak makes a row, and the rows are cleared only after a yes.
+// Only a soak or a file makes a row. A file's rows are added only once all of it has been taken.
 claim never uses Row.new except [Soak.step]
+claim never uses Row.from_file except [row_file.rows_in]
+claim before logbook.add_all(rows) { row_file.rows_in returned rows }
+
+// The rows are cleared only after a yes.
 claim before logbook.clear() { dialog.confirm returned true }
 claim never uses Results.clear except [logbook.clear]
 

@@ -23,6 +23,15 @@ pub fn Results.add(edit self, row: Row) {
 }
 
 pub fn Results.add_all(edit self, rows: [Row]) {
+  spec kept = old @entries
+  claim @entries.size == kept.size + rows.size
+  claim every k in 0..kept.size { @entries[k] == kept[k] }
+
+  // Each gets an id of its own, so one of two equal rows can be deleted.
+  claim every k in 0..rows.size {
+    @entries[kept.size + k] == Entry { id: old @next_id + k, row: rows[k] }
+  }
+
   for row in rows { @add(row) }
 }
 

@@ -27,25 +27,66 @@ type Whole = Decimal(0)
 type Molar = Decimal(3)
 
 pub fn rows_in(text: Str) -> List<Row> fails Refusal {
-  var reader = csv.reader(text, ','), rows = List<Row>(), has_header = false
+  // Every line after the header that isn't blank is a row, in the same order.
+  spec lines = filled_lines(csv.without_bom(text, true))
+  claim if succeeds { 1 <= result.size <= 500 and lines.size == result.size + 1 }
+  claim if succeeds {
+    every k in 0..result.size { says(lines[k + 1], result[k]) }
+  }
 
-  // A quote that's left open is only noticed further down, so it's the row's first line that's
-  // named.
-  while (reader.next() catch e { fail Refusal.bad_line(reader.line, :not_csv(e.kind)) }) {
+  var reader = csv.reader(text, ','), rows = List<Row>(), has_header = false
+  loop {
+    spec done = rows.size + Int(has_header)
+
+    invariant reader.separator_byte() == ',' and not reader.is_exact()
+    invariant rows.size <= 500 and (has_header or rows.is_empty())
+    invariant done <= lines.size and lines[done..] == filled_lines(reader.remaining())
+    invariant every k in 0..rows.size { says(lines[k + 1], rows[k]) }
+
+    // A quote that's left open is only noticed further down, so name the row's first line.
+    has_line = reader.next() catch e { fail :bad_line(reader.line, :not_csv(e.kind)) }
+    if not has_line { break }
+
     // A spreadsheet writes a blank line as a row of empty fields.
     if reader.row.all(field => field.is_blank()) { continue }
 
     if has_header {
-      if rows.size == most_rows { fail Refusal.too_many_rows }
-      rows.push(row_of(reader.row) catch fault { fail Refusal.bad_line(reader.line, fault) })
+      if rows.size == most_rows { fail :too_many_rows }
+      rows.push(row_of(reader.row) catch fault { fail :bad_line(reader.line, fault) })
     } else {
-      if reader.row != sheet.header { fail Refusal.bad_line(reader.line, :wrong_header) }
+      if reader.row != sheet.header { fail :bad_line(reader.line, :wrong_header) }
       has_header = true
     }
   }
 
-  if rows.is_empty() { fail Refusal.no_rows }
+  if rows.is_empty() { fail :no_rows }
   rows
+}
+
+spec fn filled_lines(text: [u8]) -> List<List<List<u8>>> {
+  csv.table_of(text, ',').filter(fields => not is_blank_line(fields))
+}
+
+spec fn is_blank_line(fields: [List<u8>]) -> Bool {
+  every field in fields {
+    every char in utf8_chars(field) { is_blank_char(char) }
+  }
+}
+
+// Whether a line has just this row's figures, each in its own column.
+spec fn says(fields: [List<u8>], row: Row) -> Bool {
+  fields.size == 8
+    and spells<Whole>(fields[0], row.slide)
+    and fields[1] == row.liquid.label
+    and spells<Molar>(fields[2], row.millimolar)
+    and spells<Whole>(fields[3], row.turgid)
+    and spells<Whole>(fields[4], row.limp)
+    and spells<Whole>(fields[5], row.plasmolyzed)
+    and spells<Whole>(fields[6], row.broken)
+}
+
+spec fn spells<D: Decimal>(field: [u8], units: Int) -> Bool {
+  field.size <= Size.max_items() and field.utf8() is some(text) and D.read(text)?.units == units
 }
 
 // The percentage isn't read. It has to be there, or a field that was dropped could go unnoticed.
