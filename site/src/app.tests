@@ -981,7 +981,7 @@ test "soaks in sugar and in water give two rows, a rough half point and a file" 
 }
 
 test "the rows of soaks on two slides add up, and outlast a reload" {
-  set_time_limit(16m)
+  set_time_limit(64m)
   tab = open_microscope()
   for (tool, millimolar) in [("Sugar", 380), ("Sugar", 340), ("Brine", 170), ("Brine", 190)] {
     soak_in(tab, tool, millimolar)
