@@ -63,3 +63,68 @@ I saw each of these. Each may be intended, but could cost a student some work.
 - **With no WebGPU, Soak can still be pressed.** It says "Dripping 0.60 mol/L brine.", though nothing
   runs. The page does also say that it needs WebGPU.
 - **The Dismiss button on the notice of a failed save is dark on dark,** and can hardly be read.
+
+## 2027-01-08, a second review, of 149f043
+
+The code hasn't changed since the review above, so I looked where that one didn't, and didn't try its
+two bugs again. I drove the built page in headless Chromium, and ran the same simulation from a
+command for the long searches. I found one more bug, which is small.
+
+**Tried, and found right:**
+
+- The half points, the table and the number of points on the graph, for 120 random files, against an
+  exact model. Some 30 more odd files, for the line that's named, and one with a million empty rows.
+- 140 soaks on slides 81 to 108, of which the slowest took 127 seconds. A soak after a ten-minute
+  flood. The lesson on slides 1 to 40. Two minutes of dripping at eight awkward places on each of 16
+  slides, where the worst cell was 6.8% off.
+- A crash of the GPU's process, and a frozen tab, during a soak. Each went on to the right row.
+- Going Back to the page after another tab had saved. The keys 1 to 6 once the focus is lost. Enter
+  held on Soak and on Clear all. Memory, which stayed level over 150 fresh slides and a whole lesson.
+
+I had no real GPU or touch screen either.
+
+### Bugs
+
+**3. A double click that closes a dialog also uses the tool on the slide behind it. That ends a soak,
+with no row and no message, or breaks a cell.**
+
+1. In a window of 1536 by 730, choose Sugar, set 0.40 mol/L, and press Soak.
+2. Open Results, as you would to add a file meanwhile.
+3. Double-click Close. In a test, that's `tab.double_click("Close")`.
+
+The dialog should close, and the soak should go on to its row of 71.6%, as it does after one click.
+README.md says that Results can be opened during a soak, and the student never aimed at the slide. The
+page's buttons ignore the second half of a double click, so Delete takes just one row.
+
+Instead the pipette drips where Close was. Stop turns back into Soak, nothing is said, and no row is
+recorded. I saw this both in Chromium and in a page test. The Ledger's Close does it too, and so does a
+double click on the slide outside the dialog.
+
+With Needle lit, it pricks. On the first slide at 390 by 664, choose Needle, open Results and double-tap
+Close, and one cell is broken. Close was wholly over the slide's canvas on all six upright phones and
+tablets that I tried, and in windows from 1536 by 730 up. At 960 by 560 it's over the panel.
+
+### For the owner to decide
+
+I saw each of these.
+
+- **One row of one cell can overturn a class's answer.** Add file A, and then the row
+  `1,sugar,0.31,0,0,1,66,100.0`, as from a slide with all but one cell broken. The half point of 0.366
+  mol/L becomes "Try a weaker solution", or 0.155 if there's also a row for water. That follows
+  README.md's rule, but nothing says that the point rests on one cell, or that stronger ones disagree.
+- **A double click on Soak records two rows if the slide has settled,** as a fresh one has in water.
+  Those cells then count twice.
+- **On a phone, a second tap can land on a button that can't be undone.** At 390 by 664, with taps 0.4
+  seconds apart, the right end of Results goes on to delete row 1. The Ledger's Close goes on to Show
+  me, which takes the slide and its soak. Quicker double taps are ignored.
+- **Zooming out with the needle held down scratches cells that it was never dragged over.** At 960 by
+  560 on the first slide, press Zoom in three times, and hold the needle at pixel (60, 280). Wheel all
+  the way out, and move 10 pixels. Five cells break, where one does without the wheel.
+- **A spreadsheet's file is refused if it has semicolons, decimal commas or an empty ninth column.**
+  README.md asks for eight fields with commas, but much of Europe saves with semicolons. The page then
+  says only that line 1 isn't the header.
+- **The turgid and limp counts can depend on the soak before.** On the first slide, 0.34 mol/L sugar
+  gives 29 and 16, but 28 and 17 after a soak in 0.50. That was the only strength from 0.28 to 0.44 to
+  differ, and the plasmolyzed count never did.
+- **A laptop's browser at 400% has no room for the slide.** In a window of 320 by 165 the canvas is 0
+  pixels wide, and at 427 by 220 it's 107.
