@@ -402,6 +402,19 @@ fn drops_of_brine(tab: BrowserTab) -> Int {
   figures_in(ledger_rows(tab)[1])[0].ceil_div(32_000_000)
 }
 
+// Cell 27 is at 8.152 bar, cells 15 and 48 are at 6.351, and cells 46 and 62 are at 6.256.
+test "the wall's pressure is shown to the nearest tenth of a bar" {
+  set_time_limit(16m)
+  tab = open_with("Look")
+  for (number, bars) in [
+    (27, "8.2"), (15, "6.4"), (48, "6.4"), (46, "6.3"), (62, "6.3"), (25, "8.4"),
+  ] {
+    point_to(tab, skin.peel(1)[number - 1].center)
+    wait(200ms)
+    expect tab.texts(css(".cell h2, span.wall")) == ["Cell {number}", "Wall {bars} bar"]
+  }
+}
+
 test "a drag moves the view with Look, and with no other tool" {
   set_time_limit(16m)
   tab = open_with("Water")
