@@ -47,7 +47,7 @@ view Balance(reading: Reading) {
     </div>
     <p>
       <span class="bath">"Bath {reading.outside} mOsm"</span>
-      <span class="wall">"Wall {reading.bars().to_fixed(1)} bar"</span>
+      <span class="wall">"Wall {reading.decibars / 10}.{reading.decibars % 10} bar"</span>
       <small>"drive it out"</small>
     </p>
   </div>

@@ -6,7 +6,6 @@ import ./fraction { Fraction }
 
 // At room temperature, a thousand milliosmoles of dissolved particles pull with 24.4 bars.
 pub const decibars_per_osmole = 244
-const bars_per_osmole = F64(decibars_per_osmole) / 10.0
 
 // A cell is called balanced when its pull is off by no more than this many milliosmoles.
 const balance_slack = 4
@@ -42,6 +41,7 @@ pub fn count(cells: [Cell], condition: Condition) -> Int {
 }
 
 // `inside`, `outside` and `pressure` are in milliosmoles a liter, so that they can be compared.
+// `decibars` is the pressure again, as it's shown.
 pub data Reading {
   number: Int,
   condition: Condition,
@@ -49,6 +49,7 @@ pub data Reading {
   inside: Int,
   outside: Int,
   pressure: Int,
+  decibars: Int,
   celsius: Int,
   verdict: Text,
 }
@@ -64,12 +65,23 @@ pub fn Reading.new(world: World, id: Int) -> Reading {
     inside: nearest_milliosmoles(cell.sap),
     outside: nearest_milliosmoles(bath),
     pressure: milliosmoles(cell.pressure()),
+    decibars: nearest_decibars(cell),
     celsius: world.warmth.hottest(squares),
     verdict: verdict(cell, bath),
   }
 }
 
-pub fn Reading.bars(self) -> F64 { F64(@pressure) * bars_per_osmole / 1000.0 }
+// The wall's pressure, in tenths of a bar. A half goes up.
+fn nearest_decibars(cell: Cell) -> Int {
+  // A wall that's stretched to hold twice its capacity pushes with 3,885 mOsm, or 94.794 bars.
+  spec twice_exact = 2 * 94_794 * max(cell.sap.water - cell.capacity, 0)
+  claim (2 * result - 1) * 100 * cell.capacity
+    <= twice_exact
+    < (2 * result + 1) * 100 * cell.capacity
+
+  Fraction { above: milliosmoles(cell.pressure()), below: 1000 }.times(decibars_per_osmole)
+    .rounded()
+}
 
 fn milliosmoles(strength: Int) -> Int { strength * water_millimolar / mix.million }
 
