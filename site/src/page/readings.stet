@@ -1,5 +1,5 @@
 // What the panel says about the slide and its cells.
-import ../rules/cell { Cell }
+import ../rules/cell { Cell, wall_stiffness }
 import ../rules/mix { Mix, water_millimolar }
 import ../sim/world { World }
 import ./fraction { Fraction }
@@ -71,7 +71,8 @@ pub fn Reading.new(world: World, id: Int) -> Reading {
   }
 }
 
-// The wall's pressure, in tenths of a bar. A half goes up.
+// The wall's pressure, in tenths of a bar. This doesn't go by `Cell.pressure`, which has already
+// been rounded down. A half goes up.
 fn nearest_decibars(cell: Cell) -> Int {
   // A wall that's stretched to hold twice its capacity pushes with 3,885 mOsm, or 94.794 bars.
   spec twice_exact = 2 * 94_794 * max(cell.sap.water - cell.capacity, 0)
@@ -79,8 +80,9 @@ fn nearest_decibars(cell: Cell) -> Int {
     <= twice_exact
     < (2 * result + 1) * 100 * cell.capacity
 
-  Fraction { above: milliosmoles(cell.pressure()), below: 1000 }.times(decibars_per_osmole)
-    .rounded()
+  stretch = Fraction { above: max(cell.sap.water - cell.capacity, 0), below: cell.capacity }
+  pressure = stretch.times(wall_stiffness * water_millimolar, mix.million)
+  pressure.times(decibars_per_osmole, 1000).rounded()
 }
 
 fn milliosmoles(strength: Int) -> Int { strength * water_millimolar / mix.million }
