@@ -362,6 +362,69 @@ test "a file that's at fault adds nothing, and the page says where and why" {
   }
 }
 
+test "a row that its slide couldn't give is refused, and the answer stays" {
+  tab = open_results([])
+  _ = choose(tab, "a.csv", file_a)
+  settled = "has settled in that solution"
+  no_such_slide = "a slide number that isn't a whole number from 1 to 1,000,000"
+  cases: List<(Text, Text)> = [
+    ("1,sugar,0.38,10,17,400,0,59.7", "427 cells, but slide 1 has 67"),
+    ("1,sugar,0.38,10,17,41,0,60.3", "68 cells, but slide 1 has 67"),
+    ("1,sugar,0.38,10,17,39,0,59.1", "66 cells, but slide 1 has 67"),
+    ("2,water,0,67,0,0,0,", "67 cells, but slide 2 has 65"),
+    (
+      "1,water,0.00,0,0,67,0,100.0",
+      "67 plasmolyzed cells, but there are none once slide 1 {settled}",
+    ),
+    ("3,sugar,0.19,9,21,38,0,55.9", "21 limp cells, but there are none once slide 3 {settled}"),
+    (
+      "1,sugar,0.40,0,59,8,0,11.9",
+      "59 limp cells, but there are at most 19 once slide 1 {settled}",
+    ),
+    (
+      "1,sugar,0.38,11,16,40,0,59.7",
+      "11 turgid cells, but there are at most 10 once slide 1 {settled}",
+    ),
+    (
+      "1,sugar,0.40,0,16,49,2,75.4",
+      "49 plasmolyzed cells, but there are at most 48 once slide 1 {settled}",
+    ),
+    ("0,water,0,67,0,0,0,", no_such_slide),
+    ("1000001,water,0,67,0,0,0,", no_such_slide),
+    ("9223372036854775807,water,0,67,0,0,0,", no_such_slide),
+  ]
+  for (line, reason) in cases {
+    expect choose(tab, "c.csv", "{header}\n{line}\n")
+      == "Nothing was added from c.csv. Line 2 has {reason}."
+    expect half_points(tab) == ["0.366 mol/L, 366 mOsm, 8.9 bar"]
+  }
+
+  expect choose(tab, "b.csv", file_b.replace("brine,0.19", "sugar,0.19"))
+    .starts_with("Nothing was added from b.csv. Line 4 has 21 limp cells")
+  expect downloaded(tab) == file_a
+}
+
+test "a row is taken with any of its cells broken, and the rest either side of their balance" {
+  tab = open_results([])
+  file = """
+    {header}
+    1,sugar,0.34,28,17,22,0,32.8
+    1,sugar,0.38,6,21,40,0,59.7
+    1,sugar,0.40,0,18,47,2,72.3
+    1,sugar,0.31,0,0,1,66,100.0
+
+    """
+  expect choose(tab, "c.csv", file) == "Added 4 rows from c.csv." and downloaded(tab) == file
+}
+
+test "a saved row stays, though no slide could give it" {
+  tab = open_results([saved_row("syrup", 380, 400, of: 427, slide: 0)])
+  _ = choose(tab, "a.csv", file_a)
+  tab.reload()
+  tab.click("Results")
+  expect table_rows(tab).size == 3 and table_rows(tab)[0] == "0 sugar 0.38 0 27 400 2 93.7"
+}
+
 test "a file may have 500 rows, however many there are already, but not 501" {
   set_time_limit(5m)
   tab = open_results([])
