@@ -1,6 +1,7 @@
 // Reads the rows back from a file that Download gave, which may have been through a spreadsheet.
 import csv
 import ../sim/drop { Liquid }
+import ./possible { is_possible }
 import ./row { Count, Row }
 import ./sheet
 import ./slider
@@ -32,6 +33,11 @@ pub fn rows_in(text: Str) -> List<Row> fails Refusal {
   claim if succeeds { 1 <= result.size <= 500 and lines.size == result.size + 1 }
   claim if succeeds {
     every k in 0..result.size { says(lines[k + 1], result[k]) }
+  }
+
+  // Each is a row that its slide could give.
+  claim if succeeds {
+    every row in result { is_possible(row) }
   }
 
   var reader = csv.reader(text, ','), rows = List<Row>(), has_header = false

@@ -38,6 +38,13 @@ fn can_hold(cell: Cell, water: Int, milliosmoles: Size) -> Bool {
   capacity * cell.sap.particles() * water_millimolar * million >= (bath + wall) * water
 }
 
+// Whether this much water is within 0.1% of what a cell would end with.
+pub spec fn is_near_balance(cell: Cell, water: Int, milliosmoles: Int) -> Bool {
+  any goal: Int {
+    ends_with(cell, goal, milliosmoles) and 999 * goal <= 1000 * water <= 1001 * goal
+  }
+}
+
 // Whether this is the water that a cell would end with, rounded down to a whole unit.
 spec fn ends_with(cell: Cell, water: Int, milliosmoles: Int) -> Bool {
   water >= 0

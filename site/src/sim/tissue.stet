@@ -27,16 +27,21 @@ pub type Site {
   coverage: F32 = 1.0,
 }
 
-// Mounts a new cell on the slide. No two are quite as sweet or as purple as each other.
+// Mounts a new cell on the slide.
 pub fn Site.new(edit slide: Slide, take chamber: Chamber, seed: Int) -> Site {
   claim result.id == old slide.cells.size and slide.cells.size == result.id + 1
   claim slide.cells[..result.id] == old slide.cells and slide.cells[result.id].membrane == :whole
 
+  slide.mount(cell_in(chamber, seed))
+  Site { id: slide.cells.size - 1, outline: Outline(chamber, seed + 2), chamber }
+}
+
+// No two cells are quite as sweet or as purple as each other.
+pub fn cell_in(chamber: Chamber, seed: Int) -> Cell {
   capacity = chamber.squares.size * sap_per_square
   swelling = capacity * between(66, 94, seed) / 1000
   pigment = chamber.squares.size * pigment_per_square * between(62, 135, seed + 1) / 100
-  slide.mount(Cell(capacity, swelling, pigment))
-  Site { id: slide.cells.size - 1, outline: Outline(chamber, seed + 2), chamber }
+  Cell(capacity, swelling, pigment)
 }
 
 fn between(low: Int, high: Int, seed: Int) -> Int {

@@ -1,5 +1,6 @@
 // A slide of red onion skin, and all that can be done to it. Nothing here needs a GPU.
 import shading { Vec2 }
+import ../rules/cell { Cell }
 import ../rules/mix { Mix }
 import ../rules/slide { Slide, has_same_cells }
 import ./current { Current }
@@ -39,9 +40,7 @@ pub fn World.new(number: Int) -> World {
 
   var slide = Slide(grid.square_count), sites = List<Site>()
   for square in 0..grid.square_count { slide.drip(square, Mix { water: grid.depth }) }
-  for k, chamber in skin.peel(number) {
-    sites.push(Site(edit slide, chamber, (number * 100 + k) * 100))
-  }
+  for k, chamber in skin.peel(number) { sites.push(Site(edit slide, chamber, seed_of(number, k))) }
 
   World {
     slide,
@@ -52,6 +51,14 @@ pub fn World.new(number: Int) -> World {
     current: Current(),
   }
 }
+
+// The cells that a new World has, without all that it takes to mount them.
+pub fn fresh_cells(number: Int) -> List<Cell> {
+  chambers = skin.peel(number)
+  List.filled_by(chambers.size, id => tissue.cell_in(chambers[id], seed_of(number, id)))
+}
+
+fn seed_of(number: Int, id: Int) -> Int { (number * 100 + id) * 100 }
 
 pub fn World.seconds(self) -> F64 { F64(@steps) / F64(steps_per_second) }
 

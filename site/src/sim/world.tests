@@ -256,3 +256,8 @@ test "the specks ride from the pipette toward the paper" {
 
   expect rightward > before.size * 8 / 10
 }
+
+test "a slide's cells are the same, whether or not they're mounted" {
+  number = each(1, 2, 187, 1_000_000)
+  expect fresh_cells(number) == World(number).slide.cells
+}
