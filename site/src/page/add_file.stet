@@ -1,6 +1,7 @@
 // The button that adds a file's rows to the results, and what it has to say afterward.
 import browser
 import uploads
+import ../sim/world { last_slide }
 import ./fraction { molar }
 import ./logbook
 import ./row_file { Fault, Refusal }
@@ -71,5 +72,13 @@ fn in_words(fault: Fault) -> Text {
     :unknown_strength => "has a strength that isn't from {molar(slider.weakest)} to {molar(slider.strongest)} mol/L, in steps of {molar(slider.step)}"
     :water_with_strength => "has water with a strength that isn't 0"
     :no_unbroken_cell => "has no unbroken cells, so it has no percentage"
+    :unknown_slide =>
+      "has a slide number that isn't a whole number from 1 to {last_slide.with_commas()}"
+    :impossible(slide, :wrong_total(counted, cells)) =>
+      "has {counted.with_noun("cell", "cells")}, but slide {slide} has {cells}"
+    :impossible(slide, :too_many(what, counted, most)) => {
+      allowed = if most == 0 { "none" } else { "at most {most}" }
+      "has {counted} {what}, but slide {slide} has {allowed} once it has settled in that solution"
+    }
   }
 }

@@ -1,5 +1,5 @@
 // What the panel says about the slide and its cells.
-import ../rules/cell { Cell, wall_stiffness }
+import ../rules/cell { Capacity, Cell, wall_pressure, wall_stiffness }
 import ../rules/mix { Mix, water_millimolar }
 import ../sim/world { World }
 import ./fraction { Fraction }
@@ -18,10 +18,14 @@ pub table Condition | label: Str {
 }
 
 fn condition_of(cell: Cell) -> Condition {
-  if cell.membrane != :whole { return :broken }
-  if cell.pressure() > 0 {
+  if cell.membrane == :whole { condition_with(cell.sap.water, cell.capacity) } else { :broken }
+}
+
+// The condition of an unbroken cell that has this much water.
+pub fn condition_with(water: Int, capacity: Capacity) -> Condition {
+  if wall_pressure(water, capacity) > 0 {
     :turgid
-  } else if percent_full(cell) >= 90 {
+  } else if water * 100 / capacity >= 90 {
     :limp
   } else {
     :plasmolyzed

@@ -365,30 +365,18 @@ test "a file that's at fault adds nothing, and the page says where and why" {
 test "a row that its slide couldn't give is refused, and the answer stays" {
   tab = open_results([])
   _ = choose(tab, "a.csv", file_a)
-  settled = "has settled in that solution"
+  settled = "once it has settled in that solution"
   no_such_slide = "a slide number that isn't a whole number from 1 to 1,000,000"
   cases: List<(Text, Text)> = [
     ("1,sugar,0.38,10,17,400,0,59.7", "427 cells, but slide 1 has 67"),
     ("1,sugar,0.38,10,17,41,0,60.3", "68 cells, but slide 1 has 67"),
     ("1,sugar,0.38,10,17,39,0,59.1", "66 cells, but slide 1 has 67"),
     ("2,water,0,67,0,0,0,", "67 cells, but slide 2 has 65"),
-    (
-      "1,water,0.00,0,0,67,0,100.0",
-      "67 plasmolyzed cells, but there are none once slide 1 {settled}",
-    ),
-    ("3,sugar,0.19,9,21,38,0,55.9", "21 limp cells, but there are none once slide 3 {settled}"),
-    (
-      "1,sugar,0.40,0,59,8,0,11.9",
-      "59 limp cells, but there are at most 19 once slide 1 {settled}",
-    ),
-    (
-      "1,sugar,0.38,11,16,40,0,59.7",
-      "11 turgid cells, but there are at most 10 once slide 1 {settled}",
-    ),
-    (
-      "1,sugar,0.40,0,16,49,2,75.4",
-      "49 plasmolyzed cells, but there are at most 48 once slide 1 {settled}",
-    ),
+    ("1,water,0.00,0,0,67,0,100.0", "67 plasmolyzed, but slide 1 has none {settled}"),
+    ("3,sugar,0.19,9,21,38,0,55.9", "21 limp, but slide 3 has none {settled}"),
+    ("1,sugar,0.40,0,59,8,0,11.9", "59 limp, but slide 1 has at most 19 {settled}"),
+    ("1,sugar,0.38,11,16,40,0,59.7", "11 turgid, but slide 1 has at most 10 {settled}"),
+    ("1,sugar,0.40,0,16,49,2,75.4", "49 plasmolyzed, but slide 1 has at most 48 {settled}"),
     ("0,water,0,67,0,0,0,", no_such_slide),
     ("1000001,water,0,67,0,0,0,", no_such_slide),
     ("9223372036854775807,water,0,67,0,0,0,", no_such_slide),
@@ -400,7 +388,7 @@ test "a row that its slide couldn't give is refused, and the answer stays" {
   }
 
   expect choose(tab, "b.csv", file_b.replace("brine,0.19", "sugar,0.19"))
-    .starts_with("Nothing was added from b.csv. Line 4 has 21 limp cells")
+    .starts_with("Nothing was added from b.csv. Line 4 has 21 limp,")
   expect downloaded(tab) == file_a
 }
 

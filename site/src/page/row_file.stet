@@ -1,7 +1,8 @@
 // Reads the rows back from a file that Download gave, which may have been through a spreadsheet.
 import csv
 import ../sim/drop { Liquid }
-import ./possible { is_possible }
+import ../sim/world { SlideNumber, fresh_cells }
+import ./possible { Mismatch, is_possible }
 import ./row { Count, Row }
 import ./sheet
 import ./slider
@@ -22,6 +23,8 @@ pub type Fault =
   | unknown_strength
   | water_with_strength
   | no_unbroken_cell
+  | unknown_slide
+  | impossible(slide: Int, Mismatch)
 
 // These read any spelling of a number, such as 0.4 or 29.0, and never round it.
 type Whole = Decimal(0)
@@ -98,7 +101,7 @@ spec fn spells<D: Decimal>(field: [u8], units: Int) -> Bool {
 // The percentage isn't read. It has to be there, or a field that was dropped could go unnoticed.
 fn row_of(fields: [Text]) -> Row fails Fault {
   if fields.size != 8 { fail :wrong_field_count(fields.size) }
-  slide = whole_number(fields[0], "slide number")
+  slide = slide_of(fields[0])
   liquid = liquid_of(fields[1])
   millimolar = strength_of(fields[2], liquid)
   turgid = count_of(fields[3], "turgid count")
@@ -106,7 +109,15 @@ fn row_of(fields: [Text]) -> Row fails Fault {
   plasmolyzed = count_of(fields[5], "plasmolyzed count")
   broken = count_of(fields[6], "broken count")
   if turgid + limp + plasmolyzed == 0 { fail :no_unbroken_cell }
-  Row.from_file(slide, liquid, millimolar, turgid, limp, plasmolyzed, broken)
+  row = Row.from_file(slide, liquid, millimolar, turgid, limp, plasmolyzed, broken)
+  possible.check(row, fresh_cells(slide)) catch mismatch { fail :impossible(slide, mismatch) }
+  row
+}
+
+fn slide_of(field: Str) -> SlideNumber fails Fault {
+  if field.is_blank() { fail :missing("slide number") }
+  number = Whole.read(field) else fail :unknown_slide
+  SlideNumber.of(number.units) else fail :unknown_slide
 }
 
 fn liquid_of(field: Str) -> Liquid fails Fault {

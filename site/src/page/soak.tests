@@ -1,4 +1,5 @@
 import ../sim/grid
+import ./balances { final_water }
 
 fn sugar(millimolar: Size) -> Solution { Solution { liquid: :syrup, millimolar } }
 
@@ -6,22 +7,6 @@ fn brine(millimolar: Size) -> Solution { Solution { liquid: :brine, millimolar }
 
 // The slider has a strength even when water is lit.
 const water = Solution { liquid: :water, millimolar: 600 }
-
-// The water that a cell ends with. It's solved for here, and shares no code with the rules.
-fn final_water(cell: Cell, solution: Solution) -> F64 {
-  ions = match solution.liquid {
-    :water => 0.0
-    :syrup => 1.0
-    :brine => 2.0
-  }
-
-  (sweetness, capacity) = (F64(cell.sap.sugar), F64(cell.capacity))
-  outside = F64(solution.millimolar) * ions / 55_500.0
-  if sweetness / capacity <= outside { return sweetness / outside }
-
-  (a, b) = (0.07 / capacity, outside - 0.07)
-  ((b * b + 4.0 * a * sweetness).sqrt() - b) / (2.0 * a)
-}
 
 // How far the least settled of the unbroken cells has to go, as a part of what it ends with.
 fn worst_error(world: World, solution: Solution) -> F64 {

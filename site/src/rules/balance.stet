@@ -27,6 +27,35 @@ pub fn is_settled(cell: Cell, milliosmoles: Size) -> Bool {
   can_hold(cell, least, milliosmoles) and not can_hold(cell, most + 1, milliosmoles)
 }
 
+// The least and the most water that a cell could have, and be settled.
+pub fn settled_range(cell: Cell, milliosmoles: Size) -> (Int, Int) {
+  claim every water: Int {
+    is_near_balance(cell, water, milliosmoles) == (result.0 <= water <= result.1)
+  }
+
+  claim 0 <= result.0 <= result.1 and 999 * result.1 <= 1001 * result.0
+
+  // At `too_much`, the wall alone would push harder than the sap could pull.
+  var goal = 0, too_much = cell.capacity + 15 * cell.sap.particles() + 1
+  while goal + 1 < too_much {
+    invariant 0 <= goal < too_much
+    invariant net_pull(cell, goal, milliosmoles) >= 0 and net_pull(cell, too_much, milliosmoles) < 0
+
+    middle = (goal + too_much) / 2
+    if can_hold(cell, middle, milliosmoles) { goal = middle } else { too_much = middle }
+  }
+
+  prove ends_with(cell, goal, milliosmoles)
+  prove every other: Int {
+    if ends_with(cell, other, milliosmoles) { other == goal }
+  } by {
+    pull_weakens(cell, goal + 1, other, milliosmoles)
+    pull_weakens(cell, other + 1, goal, milliosmoles)
+  }
+
+  ((goal * 999).ceil_div(1000), goal * 1001 / 1000)
+}
+
 // Whether the sap, in this much water, would pull at least as hard as the bath and the wall push.
 // Both sides are multiplied out, so that nothing is rounded.
 fn can_hold(cell: Cell, water: Int, milliosmoles: Size) -> Bool {

@@ -42,7 +42,7 @@ pub spec fn is_same_cell(before: Cell, after: Cell) -> Bool {
     and (after.membrane != :whole or after.sap == Mix { ..before.sap, water: after.sap.water })
 }
 
-fn wall_pressure(water: Int, capacity: Capacity) -> Int {
+pub fn wall_pressure(water: Int, capacity: Capacity) -> Int {
   // A wall never pulls, and pushes only when it's stretched.
   claim result >= 0
   claim if water <= capacity { result == 0 }

@@ -14,6 +14,9 @@ import ./warmth { Warmth, is_no_warmer }
 
 pub const steps_per_second = 30
 
+pub const last_slide = 1_000_000
+pub type SlideNumber = Int where 1 <= it <= last_slide
+
 pub type World {
   pub readonly slide: Slide,
   pub readonly sites: List<Site>,
