@@ -22,13 +22,16 @@ pub fn Chamber.has(self, place: Vec2) -> Bool { @sides.all(side => side.depth_of
 pub fn peel(number: Int) -> List<Chamber> {
   seeds = plant_seeds(number)
   tilt = direction(-0.05 - 0.12 * random(number))
+
+  // A cell surrounds its seed, so one whose seed is off the skin needn't be worked out.
   seeds
-    .map(
-      seed => territory(seed, seeds).map(corner => (corner * stretch).rotate(tilt) + grid.middle)
-    )
+    .filter(seed => is_on_skin(on_slide(seed, tilt)))
+    .map(seed => territory(seed, seeds).map(corner => on_slide(corner, tilt)))
     .filter(corners => corners.all(is_on_skin))
     .map(corners => Chamber(without_slivers(corners)))
 }
+
+fn on_slide(point: Vec2, tilt: Vec2) -> Vec2 { (point * stretch).rotate(tilt) + grid.middle }
 
 fn plant_seeds(number: Int) -> List<Vec2> {
   var seeds = List<Vec2>()
@@ -72,8 +75,17 @@ fn without_slivers(corners: [Vec2]) -> List<Vec2> {
 pub fn Chamber.new(corners: [Vec2]) -> Chamber {
   center = polygon.center(corners)
   var chamber = Chamber { corners, sides: polygon.sides(corners), center, squares: [] }
-  for spot in grid.patch(center, stretch.x) {
-    if chamber.has(grid.center_of(spot.square)) { chamber.squares.push(spot.square) }
+  var top_left = center, bottom_right = center
+  for corner in corners {
+    (top_left, bottom_right) = (top_left.min(corner), bottom_right.max(corner))
+  }
+
+  (first, last) = (grid.square_at(top_left), grid.square_at(bottom_right))
+  for row in first / grid.columns..=last / grid.columns {
+    for column in first % grid.columns..=last % grid.columns {
+      square = row * grid.columns + column
+      if chamber.has(grid.center_of(square)) { chamber.squares.push(square) }
+    }
   }
 
   chamber
