@@ -8,7 +8,7 @@ import ../draw/scene
 import ../sim/drop { Solution }
 import ../sim/grid
 import ../sim/hand { Hand, Tool }
-import ../sim/world { World, steps_per_second }
+import ../sim/world { SlideNumber, World, slide_after, steps_per_second }
 import ./eyepiece { Eyepiece }
 import ./ledger { Account }
 import ./lesson { Lesson }
@@ -32,7 +32,7 @@ pub var reading: Reading? = none
 
 // How full the watched cell has been, oldest first.
 pub var history: List<Int> = []
-pub var slide_number = 1
+pub var slide_number: SlideNumber = 1
 var screen: HTMLCanvasElement? = none
 var teacher: Lesson? = Lesson()
 
@@ -85,7 +85,7 @@ pub fn toggle_pause() { @is_paused = not @is_paused }
 
 pub fn mount_fresh_slide() {
   stop_soak()
-  @slide_number += 1
+  @slide_number = slide_after(@slide_number)
   @student.withdraw()
   if @teacher is not none { @teacher = Lesson() }
 }

@@ -1,10 +1,10 @@
 // Which rows a slide could give, once it has settled.
 import ../rules/balance { is_near_balance, settled_range }
-import ../rules/cell { Cell }
+import ../rules/cell { Cell, is_same_cell }
 import ../sim/drop { Solution }
 import ../sim/world { fresh_cells }
 import ./readings { Condition, condition_with }
-import ./row { Row }
+import ./row { Row, counted_as, has_settled, is_counted_as }
 
 // Why a row can't be its slide's. `most` is how many of the slide's cells could settle as `what`.
 pub type Mismatch =
@@ -115,7 +115,7 @@ pub spec fn is_possible(row: Row) -> Bool {
   1 <= row.slide <= 1_000_000 and could_give(fresh_cells(row.slide), row)
 }
 
-pub spec fn could_give(cells: [Cell], row: Row) -> Bool {
+spec fn could_give(cells: [Cell], row: Row) -> Bool {
   milliosmoles = Solution { liquid: row.liquid, millimolar: row.millimolar }.milliosmoles()
   could_count(cells, milliosmoles, row.turgid, row.limp, row.plasmolyzed, row.broken)
 }
@@ -146,13 +146,42 @@ spec fn could_be(cell: Cell, milliosmoles: Int, condition: Condition) -> Bool {
   }
 }
 
-// A wall's pressure is in whole millionths, and is 70,000 of them at twice its capacity.
-spec fn counted_as(capacity: Int, water: Int) -> Condition {
-  if (water - capacity) * 70_000 >= capacity {
-    :turgid
-  } else if water * 10 >= capacity * 9 {
-    :limp
-  } else {
-    :plasmolyzed
+// Whatever was done to a slide's cells, the row that a soak makes of them passes the check.
+pub proof fn soaks_pass(row: Row, solution: Solution, fresh: [Cell], cells: [Cell]) {
+  require cells.size == fresh.size and every k in 0..cells.size { is_same_cell(fresh[k], cells[k]) }
+  require has_settled(cells, solution) and row.describes(row.slide, solution, cells)
+  claim could_give(fresh, row)
+
+  settled_cells_count(fresh, cells, solution.milliosmoles())
+}
+
+proof fn settled_cells_count(fresh: [Cell], cells: [Cell], milliosmoles: Size) {
+  require cells.size == fresh.size and every k in 0..cells.size { is_same_cell(fresh[k], cells[k]) }
+  require every cell in cells {
+    cell.membrane != :whole or is_near_balance(cell, cell.sap.water, milliosmoles)
+  }
+
+  spec turgid = cells.count(cell => is_counted_as(cell, :turgid))
+  spec plasmolyzed = cells.count(cell => is_counted_as(cell, :plasmolyzed))
+  spec broken = cells.count(cell => cell.membrane != :whole)
+  claim could_count(
+    fresh,
+    milliosmoles,
+    turgid,
+    cells.size - turgid - plasmolyzed - broken,
+    plasmolyzed,
+    broken,
+  )
+
+  if cells.size == 0 { return }
+  last = cells.size - 1
+  settled_cells_count(fresh[..last], cells[..last], milliosmoles)
+  if cells[last].membrane == :whole {
+    prove is_near_balance(fresh[last], cells[last].sap.water, milliosmoles)
+    prove could_be(
+      fresh[last],
+      milliosmoles,
+      counted_as(cells[last].capacity, cells[last].sap.water),
+    )
   }
 }

@@ -1,11 +1,11 @@
 // What one soak found.
 import json { Json }
-import ../rules/balance { is_settled }
+import ../rules/balance { is_near_balance }
 import ../rules/cell { Cell }
 import ../sim/drop { Liquid, Solution }
 import ../sim/grid
 import ./fraction { Fraction }
-import ./readings
+import ./readings { Condition }
 
 // A cell covers at least one square.
 pub type Count = Int where 0 <= it <= grid.square_count
@@ -28,7 +28,7 @@ pub Row is Json
 // Whether there's an unbroken cell, and every one of them has settled.
 pub spec fn has_settled(cells: [Cell], solution: Solution) -> Bool {
   (any cell in cells { cell.membrane == :whole }) and every cell in cells {
-    cell.membrane != :whole or is_settled(cell, solution.milliosmoles())
+    cell.membrane != :whole or is_near_balance(cell, cell.sap.water, solution.milliosmoles())
   }
 }
 
@@ -61,15 +61,29 @@ pub fn Row.from_file(
   Row { slide, liquid, millimolar, turgid, limp, plasmolyzed, broken }
 }
 
-// A cell is plasmolyzed when it's less than nine tenths full.
 pub spec fn Row.describes(self, slide: Int, solution: Solution, cells: [Cell]) -> Bool {
   (@slide, @liquid) == (slide, solution.liquid)
     and (@liquid == :water or @millimolar == solution.millimolar)
-    and @turgid == cells.count(cell => cell.membrane == :whole and cell.pressure() > 0)
-    and @plasmolyzed
-      == cells.count(cell => cell.membrane == :whole and cell.sap.water * 10 < cell.capacity * 9)
+    and @turgid == cells.count(cell => is_counted_as(cell, :turgid))
+    and @plasmolyzed == cells.count(cell => is_counted_as(cell, :plasmolyzed))
     and @broken == cells.count(cell => cell.membrane != :whole)
     and @turgid + @limp + @plasmolyzed + @broken == cells.size
+}
+
+pub spec fn is_counted_as(cell: Cell, condition: Condition) -> Bool {
+  cell.membrane == :whole and counted_as(cell.capacity, cell.sap.water) == condition
+}
+
+// A cell is turgid when its wall's pressure is a millionth or more, of the 70,000 that it has at
+// twice its capacity. It's plasmolyzed when it's less than nine tenths full.
+pub spec fn counted_as(capacity: Int, water: Int) -> Condition {
+  if (water - capacity) * 70_000 >= capacity {
+    :turgid
+  } else if water * 10 >= capacity * 9 {
+    :limp
+  } else {
+    :plasmolyzed
+  }
 }
 
 pub fn Row.unbroken(self) -> Int { @turgid + @limp + @plasmolyzed }

@@ -4,7 +4,7 @@ import ../rules/balance { is_settled }
 import ../rules/cell { Cell }
 import ../sim/drop { Liquid, Solution }
 import ../sim/hand { Hand, Tool }
-import ../sim/world { World, steps_per_second }
+import ../sim/world { SlideNumber, World, steps_per_second }
 import ./row { Row, has_settled }
 
 const place = vec2(4, 52)
@@ -47,7 +47,7 @@ pub fn Soak.progress(self, cells: [Cell]) -> Progress {
 }
 
 // Either says how the soak has ended, or holds the pipette for one more step.
-pub fn Soak.step(edit self, edit world: World, slide_number: Int) -> Ending? {
+pub fn Soak.step(edit self, edit world: World, slide_number: SlideNumber) -> Ending? {
   spec cells = old world.slide.cells
 
   // There's a row as soon as the slide has settled, and it has the counts of that moment.

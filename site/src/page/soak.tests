@@ -1,5 +1,7 @@
 import ../sim/grid
+import ../sim/world { fresh_cells }
 import ./balances { final_water }
+import ./possible
 
 fn sugar(millimolar: Size) -> Solution { Solution { liquid: :syrup, millimolar } }
 
@@ -19,16 +21,18 @@ fn worst_error(world: World, solution: Solution) -> F64 {
   worst
 }
 
-// Soaks as the page does, and returns the row and the seconds that it took. The rules
-// round the balance to a whole unit, so they may differ from `final_water` by that much.
-fn soak_in(edit world: World, solution: Solution) -> (Row, Int) {
+// Soaks as the page does, and returns the row and the seconds that it took. A file could
+// always have that row. The rules round the balance to a whole unit, so they may differ from
+// `final_water` by that much.
+fn soak_in(edit world: World, solution: Solution, slide: SlideNumber = 1) -> (Row, Int) {
   var soak = Soak(solution)
   loop {
     error = worst_error(world, solution)
-    if soak.step(edit world, 1) is some(ending) {
+    if soak.step(edit world, slide) is some(ending) {
       :settled(row) = ending else panic("it ended with no row")
       expect error < 0.001_000_1 and row.liquid == solution.liquid
       expect row.millimolar == if solution == water { 0 } else { solution.millimolar }
+      possible.check(row, fresh_cells(row.slide))
       return (row, soak.hand.steps_held / steps_per_second)
     }
 
@@ -77,7 +81,7 @@ test "one soak can follow another with no rinse, and brine does what twice as mu
 test "another slide has counts of its own" {
   set_time_limit(10m)
   var world = World(2)
-  (row, _) = soak_in(edit world, sugar(380))
+  (row, _) = soak_in(edit world, sugar(380), slide: 2)
   expect (row.plasmolyzed, row.unbroken()) == (40, 65)
 }
 
@@ -94,8 +98,8 @@ test "a soak settles within three minutes, even after the strongest brine" {
   set_time_limit(10m)
   (number, solution) = each((43, brine(150)), (199, sugar(310)), (357, sugar(50)))
   var world = World(number)
-  _ = soak_in(edit world, brine(1000))
-  expect soak_in(edit world, solution).1 < 180
+  _ = soak_in(edit world, brine(1000), slide: number)
+  expect soak_in(edit world, solution, slide: number).1 < 180
 }
 
 test "a soak settles within three minutes of a flood, a scratch and a flame, and breaks nothing" {
@@ -111,7 +115,7 @@ test "a soak settles within three minutes of a flood, a scratch and a flame, and
   }
 
   broken = world.slide.cells.count(cell => cell.membrane != :whole)
-  (row, seconds) = soak_in(edit world, sugar(320))
+  (row, seconds) = soak_in(edit world, sugar(320), slide: 2)
   expect seconds < 180 and row.broken == broken and broken > 5
 
   var found = world.slide.in_cells()

@@ -11,6 +11,9 @@ pub fn is_settled(cell: Cell, milliosmoles: Size) -> Bool {
     }
   }
 
+  claim result == is_near_balance(cell, cell.sap.water, milliosmoles)
+
+  proof balance_exists(cell, milliosmoles, cell.capacity + 15 * cell.sap.particles() + 1)
   (least, most) = ((cell.sap.water * 1000).ceil_div(1001), cell.sap.water * 1000 / 999)
   prove every goal: Int {
     if ends_with(cell, goal, milliosmoles) {
@@ -92,5 +95,16 @@ spec fn net_pull(cell: Cell, water: Int, milliosmoles: Int) -> Int {
 proof fn pull_weakens(cell: Cell, less: Int, more: Int, milliosmoles: Size) {
   claim if 0 <= less <= more {
     net_pull(cell, less, milliosmoles) >= net_pull(cell, more, milliosmoles)
+  }
+}
+
+proof fn balance_exists(cell: Cell, milliosmoles: Size, too_much: Int) {
+  require too_much > 0 and net_pull(cell, too_much, milliosmoles) < 0
+  claim any goal: Int { ends_with(cell, goal, milliosmoles) }
+
+  if net_pull(cell, too_much - 1, milliosmoles) < 0 {
+    balance_exists(cell, milliosmoles, too_much - 1)
+  } else {
+    prove ends_with(cell, too_much - 1, milliosmoles)
   }
 }

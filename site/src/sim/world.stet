@@ -17,6 +17,10 @@ pub const steps_per_second = 30
 pub const last_slide = 1_000_000
 pub type SlideNumber = Int where 1 <= it <= last_slide
 
+pub fn slide_after(number: SlideNumber) -> SlideNumber { number % last_slide + 1 }
+
+expect slide_after(1) == 2 and slide_after(999_999) == 1_000_000 and slide_after(1_000_000) == 1
+
 pub type World {
   pub readonly slide: Slide,
   pub readonly sites: List<Site>,
