@@ -1,5 +1,5 @@
 import json
-import test_tabs { BrowserTab, css, open_blank_tab, open_tab }
+import test_tabs { BrowserTab, css, open_blank_tab, open_tab, role }
 import ../sim/drop { Liquid }
 
 with test_tabs
@@ -478,4 +478,40 @@ test "if the browser is full, a file's rows all show, and none of them is saved"
   tab.reload()
   tab.click("Results")
   expect downloaded(tab) == file_a
+}
+
+// ## Failing to save
+
+const warning = "Your changes couldn't be saved on this device."
+
+test "once there's room, a tab saves the rows that it couldn't, and keeps the other tab's" {
+  (tab, other) = (open_results([]), open_results([]))
+  _ = choose(tab, "a.csv", file_a)
+  tab.set_storage_full(true)
+  _ = choose(tab, "b.csv", file_b)
+  expect tab.texts(role(:alert)).any(text => text.starts_with(warning))
+  tab.click("Dismiss")
+  tab.set_storage_full(false)
+
+  (second, third) = ("2,water,0.00,65,0,0,0,0.0\n", "3,water,0.00,68,0,0,0,0.0\n")
+  _ = choose(other, "c.csv", "{header}\n{second}")
+  _ = choose(tab, "d.csv", "{header}\n{third}")
+  for each_tab in [tab, other] {
+    expect downloaded(each_tab) == file_a + second + rows_of_b + third
+    expect not each_tab.has_text(css("body"), warning)
+    each_tab.reload()
+    each_tab.click("Results")
+    expect downloaded(each_tab) == file_a + second + rows_of_b + third
+  }
+}
+
+test "each change that isn't saved is warned of, though the last warning was dismissed" {
+  tab = open_results(three_rows())
+  tab.set_storage_full(true)
+  for _ in 0..2 {
+    _ = choose(tab, "a.csv", file_a)
+    expect tab.has_text(css("body"), warning)
+    tab.click("Dismiss")
+    expect not tab.has_text(css("body"), warning)
+  }
 }
