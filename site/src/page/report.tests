@@ -1,6 +1,7 @@
 import json
 import test_tabs { BrowserTab, css, open_blank_tab, open_tab, role }
 import ../sim/drop { Liquid }
+import ../sim/skin
 
 with test_tabs
 
@@ -513,5 +514,66 @@ test "each change that isn't saved is warned of, though the last warning was dis
     expect tab.has_text(css("body"), warning)
     tab.click("Dismiss")
     expect not tab.has_text(css("body"), warning)
+  }
+}
+
+type Step = add | delete(u8) | clear | reload | fill | free
+
+// What a tab has done since it last saved.
+data Owed { added: List<Text> = [], deleted: List<Text> = [] }
+
+fn Owed.applied_to(self, rows: [Text]) -> List<Text> {
+  (rows + @added).filter(row => not @deleted.has(row))
+}
+
+test "whatever two tabs do, each change is saved or warned of, and no other row is lost" (
+  steps: List<(Bool, Step)>,
+) {
+  set_time_limit(5m)
+  tabs = [open_results([]), open_results([])]
+  var kept = List<Text>(), owed = [Owed {}, Owed {}], is_full = false
+  for count, (is_second, step) in steps {
+    (k, tab) = (Int(is_second), tabs[Int(is_second)])
+    shown = owed[k].applied_to(kept)
+    match step {
+      :add => {
+        // No two rows are alike.
+        (slide, broken) = (1 + count / 50, count % 50)
+        turgid = skin.peel(slide).size - broken
+        _ = choose(tab, "a.csv", "{header}\n{slide},water,0,{turgid},0,0,{broken},")
+        owed[k].added.push("{slide} water 0.00 {turgid} 0 0 {broken} 0.0")
+      }
+      :delete(_) | :clear if shown.is_empty() => continue
+      :delete(at) => {
+        tab.click("Delete row {Int(at) % shown.size + 1}")
+        owed[k].deleted.push(shown[Int(at) % shown.size])
+      }
+      :clear => {
+        for button in ["Clear all", "Clear"] { tab.click(button) }
+        owed[k].deleted += shown
+      }
+      :reload => {
+        tab.reload()
+        tab.click("Results")
+        owed[k] = Owed {}
+      }
+      :fill | :free => {
+        is_full = step == :fill
+        for each_tab in tabs { each_tab.set_storage_full(is_full) }
+      }
+    }
+
+    if step is :add | :delete(_) | :clear {
+      if tab.has_text(css("body"), warning) {
+        expect is_full
+        tab.click("Dismiss")
+      } else {
+        kept = replace(edit owed[k], Owed {}).applied_to(kept)
+      }
+    }
+
+    for j, each_tab in tabs {
+      expect each_tab.texts(css(".report tbody tr:has(button)")) == owed[j].applied_to(kept)
+    }
   }
 }
