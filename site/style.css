@@ -34,6 +34,9 @@ aside footer button { flex: auto; padding-inline: 0; }
 main button { background: #31253d; }
 main button:hover { background: #403050; }
 
+/* Stet's own notices are light, and move into an open dialog. */
+#notices button { background: none; }
+
 .tools { display: grid; grid-template-columns: repeat(3, 1fr); gap: 6px; }
 .tool { --tint: #d9d2e2; flex-direction: column; gap: 2px; height: auto; padding: 8px 0 5px; }
 .tool.brine { --tint: var(--brine); }
@@ -83,6 +86,13 @@ aside:has(.has-news) { scroll-padding-block: min(92px, 40%); }
 .census li { margin: 0; }
 
 .ledger, .report { --card: #201828; --background: #201828; --popover: #201828; width: min(860px, 94vw); max-width: none; background: #201828; }
+
+.save-warning {
+  position: fixed; inset: auto 16px 16px; display: flex; align-items: center; gap: 14px; width: fit-content; margin: 0 auto;
+  padding: 10px 10px 10px 16px; border: 0; border-radius: 10px; background: #f3eef5; color: #17111d;
+}
+.save-warning p { margin: 0; }
+.save-warning button { flex: none; color: #f3eef5; }
 
 .report h2 { flex: 1 1 16em; margin: 0; }
 .file-news { margin: 0; overflow-wrap: anywhere; }

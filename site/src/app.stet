@@ -7,10 +7,11 @@ import ./page/gauges { CellGauge, Census }
 import ./page/ledger { Ledger }
 import ./page/logbook
 import ./page/report { Report }
-import ./page/results { Results }
+import ./page/results { Changes, Results }
 import ./page/soak { Soak }
 import ./page/row { Row }
 import ./page/row_file
+import ./page/save_warning { SaveWarning }
 import ./page/soak_bar { SoakBar }
 import ./page/stage { Stage }
 import ./page/tray { Tray }
@@ -40,6 +41,7 @@ claim before logbook.add_all(rows) { row_file.rows_in returned rows }
 // The rows are cleared only after a yes.
 claim before logbook.clear() { dialog.confirm returned true }
 claim never uses Results.clear except [logbook.clear]
+claim never uses Changes.clear except [logbook.clear]
 
 view Page() {
   var listener = shortcuts.Listener()
@@ -71,6 +73,7 @@ view Page() {
     }
     if @shows_results { <Report on.close={@shows_results = false}/> }
     <dialog.ConfirmDialog/>
+    <SaveWarning/>
     <tooltips.Tooltips/>
   </main>
 }

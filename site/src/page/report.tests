@@ -1,7 +1,7 @@
 import json
+import random
 import test_tabs { BrowserTab, css, open_blank_tab, open_tab, role }
 import ../sim/drop { Liquid }
-import ../sim/skin
 
 with test_tabs
 
@@ -517,7 +517,39 @@ test "each change that isn't saved is warned of, though the last warning was dis
   }
 }
 
-type Step = add | delete(u8) | clear | reload | fill | free
+test "the warning fits the window, and Dismiss can be reached with or without a dialog" {
+  set_time_limit(5m)
+  tab = open_results([])
+  (width, height) = each((320, 480), (960, 560))
+  tab.resize(width, height)
+  tab.set_storage_full(true)
+  for is_open in [true, false] {
+    _ = choose(tab, "a.csv", file_a)
+    if not is_open { tab.click("Close") }
+    box = tab.bounding_box(css(".save-warning"))
+    expect box.x >= 0.0 and box.x + box.width <= F64(width) and box.y + box.height <= F64(height)
+    tab.click("Dismiss")
+    expect not tab.is_visible(warning) and tab.is_visible("Close") == is_open
+  }
+}
+
+// The dialog fills this window, so the next row's Delete moves to where the pointer is.
+test "a double click on Delete takes one row, though that saves the rest" {
+  tab = open_results([])
+  tab.resize(960, 520)
+  tab.set_storage_full(true)
+  _ = choose(tab, "b.csv", file_b)
+  tab.set_storage_full(false)
+  tab.double_click("Delete row 1")
+  expect table_rows(tab).size == 2 and not tab.is_visible(warning)
+}
+
+type Step = add | delete | clear | reload | fill | free
+
+// Some steps are likelier than others, so that unsaved changes pile up.
+const steps: List<Step> = [
+  :add, :add, :add, :add, :delete, :delete, :delete, :clear, :reload, :fill, :fill, :free, :free,
+]
 
 // What a tab has done since it last saved.
 data Owed { added: List<Text> = [], deleted: List<Text> = [] }
@@ -526,27 +558,25 @@ fn Owed.applied_to(self, rows: [Text]) -> List<Text> {
   (rows + @added).filter(row => not @deleted.has(row))
 }
 
-test "whatever two tabs do, each change is saved or warned of, and no other row is lost" (
-  steps: List<(Bool, Step)>,
-) {
+test "whatever two tabs do, each change is saved or warned of, and no other row is lost" {
   set_time_limit(5m)
   tabs = [open_results([]), open_results([])]
   var kept = List<Text>(), owed = [Owed {}, Owed {}], is_full = false
-  for count, (is_second, step) in steps {
-    (k, tab) = (Int(is_second), tabs[Int(is_second)])
-    shown = owed[k].applied_to(kept)
+  var luck = random.new(each(1..=10))
+  for count in 0..60 {
+    (k, step) = (luck.below(2), steps[luck.below(steps.size)])
+    (tab, shown) = (tabs[k], owed[k].applied_to(kept))
     match step {
       :add => {
         // No two rows are alike.
-        (slide, broken) = (1 + count / 50, count % 50)
-        turgid = skin.peel(slide).size - broken
-        _ = choose(tab, "a.csv", "{header}\n{slide},water,0,{turgid},0,0,{broken},")
-        owed[k].added.push("{slide} water 0.00 {turgid} 0 0 {broken} 0.0")
+        _ = choose(tab, "a.csv", "{header}\n1,water,0,{67 - count},0,0,{count},")
+        owed[k].added.push("1 water 0.00 {67 - count} 0 0 {count} 0.0")
       }
-      :delete(_) | :clear if shown.is_empty() => continue
-      :delete(at) => {
-        tab.click("Delete row {Int(at) % shown.size + 1}")
-        owed[k].deleted.push(shown[Int(at) % shown.size])
+      :delete | :clear if shown.is_empty() => continue
+      :delete => {
+        at = luck.below(shown.size)
+        tab.click("Delete row {at + 1}")
+        owed[k].deleted.push(shown[at])
       }
       :clear => {
         for button in ["Clear all", "Clear"] { tab.click(button) }
@@ -563,7 +593,7 @@ test "whatever two tabs do, each change is saved or warned of, and no other row 
       }
     }
 
-    if step is :add | :delete(_) | :clear {
+    if step is :add | :delete | :clear {
       if tab.has_text(css("body"), warning) {
         expect is_full
         tab.click("Dismiss")

@@ -46,3 +46,61 @@ pub fn Results.clear(edit self) {
 
   @entries.clear()
 }
+
+// ## Changes that have yet to be saved
+
+// What one tab has done to the results. It can be done to them afresh, whatever other tabs have
+// saved meanwhile. `added` has ids of its own, which go on from the results' last.
+pub type Changes { added: Results = Results(), deleted: Set<Entry> = Set() }
+
+pub fn Changes.new() -> Changes { Changes {} }
+
+pub fn Results.apply(edit self, changes: Changes) {
+  claim @entries.map(entry => (Int(entry.id), entry.row)) == changed(old self, changes)
+
+  @entries.retain(entry => not changes.deleted.has(entry))
+  first_id = @next_id
+  @entries += changes.added.entries.map(entry => Entry { id: first_id + entry.id, row: entry.row })
+  @next_id += changes.added.next_id
+}
+
+// The saved rows that weren't deleted, and then those that were added, each with its id.
+spec fn changed(saved: Results, changes: Changes) -> [(Int, Row)] {
+  saved.entries
+      .filter(entry => not changes.deleted.has(entry))
+      .map(entry => (Int(entry.id), entry.row))
+    + changes.added.entries.map(entry => (Int(saved.next_id) + entry.id, entry.row))
+}
+
+pub fn Changes.add_all(edit self, rows: [Row]) {
+  claim @added.rows() == old @added.rows() + rows and @deleted == old @deleted
+
+  @added.add_all(rows)
+}
+
+// `id` is the one that the row has once the changes are applied to `saved`.
+pub fn Changes.delete(edit self, saved: Results, id: Int) {
+  claim @added.entries == (old @added.entries).filter(entry => saved.next_id + entry.id != id)
+  claim every entry: Entry {
+    @deleted.has(entry)
+      == ((old @deleted).has(entry) or (entry.id == id and saved.entries.has(entry)))
+  }
+
+  @added.delete(id - saved.next_id)
+  for done, entry in saved.entries {
+    invariant every other: Entry {
+      @deleted.has(other)
+        == ((old @deleted).has(other) or (other.id == id and saved.entries[..done].has(other)))
+    }
+
+    if entry.id == id { @deleted.add(entry) }
+  }
+}
+
+// Rows that another tab saves later aren't cleared.
+pub fn Changes.clear(edit self, saved: Results) {
+  claim changed(saved, self).is_empty()
+
+  @added.clear()
+  @deleted = Set.of(saved.entries)
+}

@@ -1,0 +1,13 @@
+// Says that a change wasn't saved. A slot's own notice comes only for the first of several.
+import ./logbook
+
+pub view SaveWarning() {
+  <div>
+    if logbook.has_warning {
+      <div class="save-warning" popover="manual" on.mount={Window.show_above_modals(element)}>
+        <p role="alert">"Your changes couldn't be saved on this device."</p>
+        <button class="small" on.click={logbook.dismiss_warning()}>"Dismiss"</button>
+      </div>
+    }
+  </div>
+}
