@@ -636,6 +636,112 @@ test "a needle that's down isn't dragged to a hovering mouse or to a finger that
   expect broken_count(tab) == 1
 }
 
+// ## The picture's edge, and a zoom in mid-scratch
+//
+// The picture is 640 by 560 pixels.
+
+fn Device.press_pixel(self, tab: BrowserTab, x: F64, y: F64) {
+  if self == :finger { return tab.finger_down(css("canvas"), x, y) }
+  tab.point_at(css("canvas"), x, y)
+  tab.pointer_down()
+}
+
+fn Device.move_to_pixel(self, tab: BrowserTab, x: F64, y: F64) {
+  if self == :finger {
+    tab.finger_move(css("canvas"), x, y)
+  } else {
+    tab.point_at(css("canvas"), x, y)
+  }
+}
+
+fn zoom_in(tab: BrowserTab, times: Int) {
+  for _ in 0..times { tab.press_in("Zoom in", "enter") }
+}
+
+fn expect_only_broken(tab: BrowserTab, number: Int) {
+  expect broken_count(tab) == 1
+  if tab.is_enabled("Show all") { tab.click("Show all") }
+  point_to(tab, skin.peel(1)[number - 1].center)
+  wait(200ms)
+  expect tab.texts(css(".cell h2, .cell .condition")) == ["Cell {number}", "Broken"]
+}
+
+test "a scratch stops at the picture's edge" {
+  set_time_limit(16m)
+  (tab, device) = (open_with("Needle"), each(Device.mouse, Device.finger))
+  zoom_in(tab, 2)
+  device.press_pixel(tab, 620.0, 280.0)
+  device.move_to_pixel(tab, 900.0, 280.0)
+  device.lift(tab)
+  expect_only_broken(tab, 34)
+}
+
+test "a zoom ends a scratch, until the needle is pressed again" {
+  set_time_limit(16m)
+  tab = open_with("Needle")
+  zoom_in(tab, 3)
+  Device.mouse.press_pixel(tab, 60.0, 280.0)
+  for _ in 0..10 { tab.scroll_by(css("canvas"), 0.0, 500.0) }
+  Device.mouse.move_to_pixel(tab, 70.0, 280.0)
+  tab.pointer_up()
+  expect tab.is_disabled("Zoom out")
+  expect_only_broken(tab, 33)
+
+  hold(tab, bystander, 100ms)
+  expect broken_count(tab) == 2
+}
+
+test "a finger that's resting with the needle pricks nothing once the view has moved" {
+  set_time_limit(16m)
+  tab = open_with("Needle")
+  finger_down(tab, bystander)
+  zoom_in(tab, 1)
+  tab.finger_up()
+  expect broken_count(tab) == 0
+}
+
+test "Space brings a needle that's out of sight into view, and pricks only at its next press" {
+  set_time_limit(16m)
+  tab = open_with("Needle")
+  point_to(tab, bystander)
+  zoom_in(tab, 2)
+  for count in 0..=1 {
+    tab.press_in(css("canvas"), "space")
+    expect broken_count(tab) == count
+  }
+}
+
+// A drop falls at once, and another for each third of a second on the picture. The first move is
+// too short to count as a drag.
+test "a held pipette drips only while the pointer is on the picture" {
+  set_time_limit(16m)
+  (tab, device) = (open_with("Brine"), each(Device.mouse, Device.finger))
+  zoom_in(tab, 2)
+  device.press_pixel(tab, 638.0, 280.0)
+  wait(if device == :finger { 500ms } else { 200ms })
+  for outside in [641.0, 900.0] {
+    device.move_to_pixel(tab, outside, 280.0)
+    wait(1s)
+  }
+
+  device.move_to_pixel(tab, 600.0, 280.0)
+  wait(300ms)
+  device.lift(tab)
+  expect drops_of_brine(tab) == 2
+}
+
+test "a flame that's held off the picture warms nothing, even if an arrow is pressed" {
+  set_time_limit(16m)
+  tab = open_with("Flame")
+  zoom_in(tab, 2)
+  Device.mouse.press_pixel(tab, 620.0, 280.0)
+  Device.mouse.move_to_pixel(tab, 900.0, 280.0)
+  wait(4s)
+  tab.press("left")
+  wait(4s)
+  expect broken_count(tab) == 0
+}
+
 // ## Taking over from the lesson
 
 const invitation = "Touch the slide to take over."
