@@ -1,3 +1,4 @@
+import random
 import shading { Vec2, vec2 }
 import test_tabs { BrowserTab, TestColor, css, open_blank_tab, open_tab, wait }
 import ./sim/drop { Solution }
@@ -689,6 +690,58 @@ test "a zoom ends a scratch, until the needle is pressed again" {
 
   hold(tab, bystander, 100ms)
   expect broken_count(tab) == 2
+}
+
+// The places on the slide that a straight drag passes on the picture, whose middle is the slide's.
+fn places_in_sight(from: (F64, F64), to: (F64, F64), zooms: Int) -> List<Vec2> {
+  scale = F32(2.pow(zooms)) * 640.0 / 156.0
+  List
+    .filled_by(
+      4001,
+      k => vec2(F32(from.0), F32(from.1)).mix(vec2(F32(to.0), F32(to.1)), F32(k) / 4000.0),
+    )
+    .filter(pixel => pixel.x <= 640.0)
+    .map(pixel => grid.middle + (pixel - vec2(320, 280)) / scale)
+}
+
+// Each scratch wanders on and off the picture. Some are cut short when the view
+// changes, by the wheel or by the window's size.
+test "the needle breaks just the cells in sight that it's pressed on or dragged across" {
+  set_time_limit(16m)
+  (tab, device) = (open_with("Needle"), each(Device.mouse, Device.finger))
+  var luck = random.new(Int(device))
+  for slide in 1..=12 {
+    zooms = 1 + luck.below(3)
+    zoom_in(tab, zooms)
+    var at = (F64(luck.below(640)), F64(luck.below(480))), is_scratching = true
+    var passed = List<Vec2>()
+    device.press_pixel(tab, at.0, at.1)
+    wait(400ms)
+    for move in 0..6 {
+      if move > 0 and luck.below(6) == 0 {
+        is_scratching = false
+        if luck.below(2) == 0 {
+          tab.resize(1100, 640)
+        } else {
+          tab.scroll_by(css("canvas"), 0.0, 100.0)
+        }
+
+        wait(200ms)
+      }
+
+      to = (F64(luck.below(960)), F64(luck.below(560)))
+      device.move_to_pixel(tab, to.0, to.1)
+      if is_scratching { passed += places_in_sight(at, to, zooms) }
+      at = to
+    }
+
+    device.lift(tab)
+    expect broken_count(tab) == skin.peel(slide).count(cell => passed.any(place => cell.has(place)))
+    tab.resize(960, 560)
+    if tab.is_enabled("Show all") { tab.press_in("Show all", "enter") }
+    tab.press_in("Fresh slide", "enter")
+    wait(200ms)
+  }
 }
 
 test "a finger that's resting with the needle pricks nothing once the view has moved" {
