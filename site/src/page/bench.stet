@@ -34,6 +34,9 @@ pub var reading: Reading? = none
 pub var history: List<Int> = []
 pub var slide_number: SlideNumber = 1
 var screen: HTMLCanvasElement? = none
+
+// The pixel where the pointer last was, which may be off the picture.
+var pointer = (0.0, 0.0)
 var teacher: Lesson? = Lesson()
 
 // The soak that's under way, and how far it's got. `ending` is how the last one ended by itself.
@@ -92,13 +95,31 @@ pub fn mount_fresh_slide() {
 
 pub fn move_view(motion: Motion) {
   take_over()
-  @viewer.follow(motion)
+  var moved = copy @viewer
+  moved.follow(motion)
+  change_view(moved)
 }
 
-pub fn point_at(x: F64, y: F64) { @student.move_to(@viewer.place_at(x, y)) }
+// This moves the slide under the pointer, so it ends a scratch.
+fn change_view(viewer: Eyepiece) {
+  if viewer == @viewer { return }
+  @viewer = viewer
+  if @student.tool == :needle { @student.lift() }
+}
 
+// The hand goes the way that the pointer went, but only while that's on the picture.
+pub fn point_at(x: F64, y: F64) {
+  (from_x, from_y) = replace(edit @pointer, (x, y))
+  (from, to) = (@viewer.place_at(from_x, from_y), @viewer.place_at(x, y))
+  @student.leave()
+  for place in @viewer.part_in_sight([from, to]) { @student.move_to(place) }
+  if @viewer.has_pixel(x, y) { @student.move_to(to) } else { @student.leave() }
+}
+
+// A key can't fetch back a tool that's being held off the picture, and go on using it.
 pub fn nudge(by: Vec2) {
   take_over()
+  if @student.place is none { @student.lift() }
   @student.move_to(@viewer.nudge(@student.place, by))
 }
 
@@ -111,6 +132,13 @@ pub fn press() {
   }
 
   @student.press()
+}
+
+// A zoom may have left the needle out of sight, and then this only brings it into view.
+pub fn press_by_key() {
+  is_hidden = @student.place is some(place) and @viewer.part_in_sight([place]).is_empty()
+  nudge(Vec2.zero())
+  if @student.tool != :needle or not is_hidden { press() }
 }
 
 pub fn lift() { @student.lift() }
@@ -224,7 +252,12 @@ fn take_readings(world: World, notes: Notebook) {
 
 fn show(canvas: HTMLCanvasElement, world: World, watched: Int) {
   graphics.resize_to_display(canvas)
-  (@viewer.width, @viewer.height) = (F64(canvas.client_width), F64(canvas.client_height))
+  change_view(Eyepiece {
+    ..@viewer,
+    width: F64(canvas.client_width),
+    height: F64(canvas.client_height),
+  })
+
   var hands: List<Hand> = [@active]
   if @soaking is some(running) { hands.insert(0, running.hand) }
   scene.draw(canvas, world, hands, watched, @viewer.camera())

@@ -3,6 +3,7 @@ import shading { Camera2d, Vec2, vec2 }
 import extra/gestures { Motion }
 import extra/zoomable/zoom { Extent, Zoom }
 import ../sim/grid
+import ../sim/polygon
 
 pub const most_zoom = 8.0
 
@@ -29,6 +30,17 @@ pub fn Eyepiece.place_at(self, x: F64, y: F64) -> Vec2 {
 pub fn Eyepiece.camera(self) -> Camera2d {
   top_left = @place_at(0.0, 0.0)
   Camera2d { top_left, size: @place_at(@width, @height) - top_left }
+}
+
+pub fn Eyepiece.has_pixel(self, x: F64, y: F64) -> Bool { 0.0 <= x < @width and 0.0 <= y < @height }
+
+// The part of a line that's in sight. That's where it starts and then places along it, or nothing.
+pub fn Eyepiece.part_in_sight(self, line: [Vec2]) -> List<Vec2> {
+  Camera2d { top_left, size } = @camera()
+  corners = [vec2(0, 0), vec2(1, 0), vec2(1, 1), vec2(0, 1)].map(corner => top_left + corner * size)
+  var part: List<Vec2> = line
+  for side in polygon.sides(corners) { part = polygon.clip(part, side) }
+  part
 }
 
 pub fn Eyepiece.follow(edit self, motion: Motion) {

@@ -39,6 +39,30 @@ test "the keys start at the very middle of the slide, in a canvas of any size" {
   }
 }
 
+test "the part of a line that's in sight has all of it that's on the canvas, and no more" (
+  seed: u16,
+) {
+  luck = List.filled_by(7, k => F64(shading.random(Int(seed) * 7 + k)))
+  viewer = Eyepiece {
+    width: 640.0,
+    height: 560.0,
+    zoom: Zoom(1.0 + luck[0] * 7.0, luck[1], luck[2]),
+  }
+
+  from = viewer.place_at(luck[3] * 1400.0 - 380.0, luck[4] * 1200.0 - 320.0)
+  to = viewer.place_at(luck[5] * 1400.0 - 380.0, luck[6] * 1200.0 - 320.0)
+  part = viewer.part_in_sight([from, to])
+  expect part.all(place => inset(viewer.camera(), place) > -0.0001)
+
+  reached = part.map(place => (place - from).length())
+  for k in 0..=200 {
+    place = from.mix(to, F32(k) / 200.0)
+    if inset(viewer.camera(), place) < 0.0001 { continue }
+    expect reached[0] - 0.001 <= (place - from).length()
+    expect reached.any(distance => distance + 0.001 >= (place - from).length())
+  }
+}
+
 // How far a place is from the nearest edge of a view, as a part of its width or its height.
 fn inset(camera: Camera2d, place: Vec2) -> F32 {
   from_middle = ((place - camera.top_left) / camera.size - 0.5).abs()

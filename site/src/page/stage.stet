@@ -5,14 +5,20 @@ import extra/gestures { Motion }
 import extra/zoomable/buttons
 import ../sim/hand { Tool }
 import ./bench
-import ./eyepiece { most_zoom }
+import ./eyepiece { Eyepiece, most_zoom }
 
 // How long the second finger of a pinch has to land.
 const pinch_delay = 300ms
 
 // A lone finger that may yet be the first of a pinch, and so hasn't used the tool. `trail` has the
 // pixels where it's been.
-data Finger { tool: Tool, slide_number: Int, trail: List<(F64, F64)>, has_waited: Bool = false }
+data Finger {
+  tool: Tool,
+  slide_number: Int,
+  viewer: Eyepiece,
+  trail: List<(F64, F64)>,
+  has_waited: Bool = false,
+}
 
 var pointers = gestures.Pointers()
 var undecided: Finger? = none
@@ -68,6 +74,7 @@ action wait_for_pinch(x: F64, y: F64) {
   @undecided = Finger {
     tool: bench.student.tool,
     slide_number: bench.slide_number,
+    viewer: bench.viewer,
     trail: [(x, y)],
   }
 
@@ -85,9 +92,11 @@ fn decide(finger: Finger) {
   }
 }
 
-// A finger doesn't use a tool that was picked up after it landed, or touch a later slide.
+// A finger doesn't use a tool that was picked up after it landed, or touch a later slide. Nor
+// does it prick what has come under it since.
 fn use_tool(finger: Finger) {
   if finger.tool != bench.student.tool or finger.slide_number != bench.slide_number { return }
+  if finger.tool == :needle and finger.viewer != bench.viewer { return }
   for k, (x, y) in finger.trail {
     bench.point_at(x, y)
     if k == 0 { bench.press() }
@@ -97,14 +106,18 @@ fn use_tool(finger: Finger) {
 fn move(event: PointerEvent) {
   motion = @pointers.move(event)
 
+  // A move that's too short to be a drag still counts if it leaves the picture.
+  is_dragged =
+    motion is not none or (@pointers.count() > 0 and not bench.viewer.has_pixel(event.x, event.y))
+
   // A mouse that only hovers mustn't drag a needle that a key or a finger is holding down.
-  if motion is none and bench.student.is_down { return }
+  if not is_dragged and bench.student.is_down { return }
   if motion is some(moved) and (bench.student.tool == :look or moved.pointer_count > 1) {
     bench.move_view(moved)
   }
 
   bench.point_at(event.x, event.y)
-  if motion is not none and @undecided is some(finger) {
+  if is_dragged and @undecided is some(finger) {
     decide(Finger { ..finger, trail: finger.trail + [(event.x, event.y)] })
   }
 }
@@ -129,8 +142,7 @@ fn press_key(event: KeyEvent) {
     "ArrowUp" => bench.nudge(vec2(0, -4))
     "ArrowDown" => bench.nudge(vec2(0, 4))
     " " => if not event.repeat and not bench.student.is_down and bench.take_over_by_press() {
-      bench.nudge(vec2(0, 0))
-      bench.press()
+      bench.press_by_key()
     }
     else => return
   }

@@ -22,7 +22,7 @@ pub table Tool | liquid: Liquid? {
 // One use of a tool.
 data Stroke { tool: Tool, place: Vec2 }
 
-// `place` is none until the hand first comes to the slide. `scratch` is everywhere that the needle
+// `place` is none while the hand is away from the slide. `scratch` is everywhere that the needle
 // has been pressed or dragged since the last step.
 pub type Hand {
   pub tool: Tool = :brine,
@@ -81,6 +81,14 @@ pub fn Hand.lift(edit self) {
   claim identical(self, Hand { ..old self, is_down: false })
 
   @is_down = false
+}
+
+// Takes the hand off the slide. It may still be down, but uses no tool until it has a place again,
+// and scratches nothing on the way there.
+pub fn Hand.leave(edit self) {
+  claim identical(self, Hand { ..old self, place: none })
+
+  @place = none
 }
 
 // Lifts the hand, and forgets a press that hasn't been used yet.
