@@ -1268,3 +1268,57 @@ test "soaks in two tabs at once both keep their rows" {
   wait(1s)
   expect read_results(tab).0.size == 2 and read_results(other).0.size == 2
 }
+
+// ## Closing a dialog by a double click
+
+test "a soak goes on to its row after a double click on either dialog's Close" {
+  set_time_limit(16m)
+  tab = open_microscope()
+  tab.resize(1536, 730)
+  start_soak(tab, "Sugar", 400)
+  for dialog in ["Results", "Ledger"] {
+    tab.click(dialog)
+    tab.double_click("Close")
+    expect not tab.is_visible("Close") and soak_status(tab) == "Dripping 0.40 mol/L sugar."
+  }
+
+  finish_soak(tab)
+  expect read_results(tab).0 == [first_row]
+}
+
+// Clicks or taps a pixel of the window, whatever is there.
+fn Device.click_pixel(self, tab: BrowserTab, x: F64, y: F64) {
+  top = if tab.is_visible("Close") { css("dialog") } else { css("main") }
+  box = tab.bounding_box(top)
+  if self == :finger {
+    tab.finger_down(top, x - box.x, y - box.y)
+  } else {
+    tab.point_at(top, x - box.x, y - box.y)
+    tab.pointer_down()
+  }
+
+  @lift(tab)
+}
+
+fn middle_of(tab: BrowserTab, target: Str) -> (F64, F64) {
+  box = tab.bounding_box(target)
+  (box.x + box.width / 2.0, box.y + box.height / 2.0)
+}
+
+test "a double tap on Close breaks no cell, and a tap a second later does" {
+  set_time_limit(16m)
+  tab = open_microscope()
+  tab.resize(390, 664)
+  for button in ["Needle", "Results"] { tab.tap(button) }
+  wait(1s)
+  (x, y) = middle_of(tab, "Close")
+  for _ in 0..2 {
+    Device.finger.click_pixel(tab, x, y)
+    wait(100ms)
+  }
+
+  expect broken_count(tab) == 0 and not tab.is_visible("Close")
+  wait(500ms)
+  Device.finger.click_pixel(tab, x, y)
+  expect broken_count(tab) == 1
+}
