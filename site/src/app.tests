@@ -1322,3 +1322,52 @@ test "a double tap on Close breaks no cell, and a tap a second later does" {
   Device.finger.click_pixel(tab, x, y)
   expect broken_count(tab) == 1
 }
+
+// All that a press on the paused page could change.
+fn state_of(tab: BrowserTab) -> List<Text> {
+  tab.texts(css("dialog h2, [aria-pressed=true], output, .soak, .census, aside footer"))
+    + ["{tab.is_disabled("Zoom out")}"]
+}
+
+// The second half comes soon or late, and a little to one side. Neither dialog covers a control in
+// this window.
+test "whatever is under the second half of a press that closes a dialog, nothing happens" {
+  set_time_limit(16m)
+  (tab, device) = (open_with("Sugar"), each(Device.mouse, Device.finger))
+  tab.click("Pause")
+  tab.resize(1536, 800)
+  tab.set_frame_rate(2)
+  (before, boxes) = (state_of(tab), tab.bounding_boxes(css("main button, input")))
+  var luck = random.new(Int(device))
+  for (x, y) in boxes.map(box => (box.x + box.width / 4.0, box.y + box.height / 2.0))
+      + [(100.0, 400.0)] {
+    tab.press_in(if luck.below(2) == 0 { "Results" } else { "Ledger" }, "enter")
+    wait(600ms)
+    device.click_pixel(tab, x, y)
+    wait(Duration.from_ms(luck.below(450)))
+    device.click_pixel(tab, x + F64(luck.below(20)), y + F64(luck.below(10)))
+    expect state_of(tab) == before
+  }
+}
+
+test "a press that's later, or elsewhere, or after Escape, isn't a second half" {
+  set_time_limit(16m)
+  (tab, device) = (open_with("Needle"), each(Device.mouse, Device.finger))
+  tab.resize(1536, 730)
+  wait(200ms)
+  for count, way in ["later", "elsewhere", "after Escape"] {
+    (x, y) = pixel_of(tab, chamber_near(vec2(18, 30.0 + 20.0 * F32(count))).center)
+    tab.press_in("Results", "enter")
+    match way {
+      "later" => {
+        device.click_pixel(tab, x, y)
+        wait(550ms)
+      }
+      "elsewhere" => device.click_pixel(tab, x, y + 35.0)
+      else => tab.press("escape")
+    }
+
+    device.click_pixel(tab, x, y)
+    expect broken_count(tab) == count + 1
+  }
+}
