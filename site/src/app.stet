@@ -12,6 +12,7 @@ import ./page/soak { Soak }
 import ./page/row { Row }
 import ./page/row_file
 import ./page/save_warning { SaveWarning }
+import ./page/second_half
 import ./page/soak_bar { SoakBar }
 import ./page/stage { Stage }
 import ./page/tray { Tray }
@@ -50,6 +51,9 @@ view Page() {
 
   <main
     class="dark"
+    on.mount={second_half.shield_controls()}
+    on.pointerdown={second_half.note_press(event)}
+    on.pointerup={second_half.note_lift(event)}
     on.keydown={if @listener.press(event, tray.commands()) is some(tool) { bench.pick_up(tool) }}
   >
     <Stage/>

@@ -6,6 +6,7 @@ import ./answer { Answer }
 import ./curve
 import ./graph { Graph }
 import ./logbook
+import ./second_half
 import ./sheet { Sheet }
 
 pub view Report(on.close) {
@@ -18,7 +19,12 @@ pub view Report(on.close) {
     on.close()
   }
 
-  <dialog.Dialog class="report" aria-label="Results" on.close={close()}>
+  <dialog.Dialog
+    class="report"
+    aria-label="Results"
+    on.close={close()}
+    on.pointerdown={second_half.note_press(event)}
+  >
     // The buttons come first, since the table may be long.
     <header class="row">
       <h2>"How strong is the sap?"</h2>

@@ -1,6 +1,6 @@
 import json
 import random
-import test_tabs { BrowserTab, css, open_blank_tab, open_tab, role }
+import test_tabs { BrowserTab, css, open_blank_tab, open_tab, role, wait }
 import ../sim/drop { Liquid }
 
 with test_tabs
@@ -542,6 +542,22 @@ test "a double click on Delete takes one row, though that saves the rest" {
   tab.set_storage_full(false)
   tab.double_click("Delete row 1")
   expect table_rows(tab).size == 2 and not tab.is_visible(warning)
+}
+
+test "a double tap on Dismiss doesn't delete the row that's behind it" {
+  set_time_limit(5m)
+  tab = open_results([])
+  tab.resize(400, 800)
+  tab.set_storage_full(true)
+  _ = choose(tab, "b.csv", file_b)
+  tab.resize(400, tab.bounding_box("Delete row 1").y.to_int_clamped() + 60)
+  expect tab.bounding_box("Dismiss").overlaps(tab.bounding_box("Delete row 1"))
+  tab.tap("Dismiss")
+  for (delay, rows) in [(450ms, 3), (100ms, 2)] {
+    wait(delay)
+    tab.tap("Delete row 1")
+    expect table_rows(tab).size == rows
+  }
 }
 
 type Step = add | delete | clear | reload | fill | free

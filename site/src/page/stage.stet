@@ -6,6 +6,7 @@ import extra/zoomable/buttons
 import ../sim/hand { Tool }
 import ./bench
 import ./eyepiece { Eyepiece, most_zoom }
+import ./second_half { is_second_half }
 
 // How long the second finger of a pinch has to land.
 const pinch_delay = 300ms
@@ -58,7 +59,7 @@ pub view Stage() {
 // A mouse or a pen uses the tool at once. A second finger makes it a pinch, and no longer a use of
 // the tool.
 fn press(event: PointerEvent) {
-  if event.button != 0 { return }
+  if event.button != 0 or is_second_half(event) { return }
   @pointers.press(event)
   @undecided = none
   may_use_tool = bench.take_over_by_press()

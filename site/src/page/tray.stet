@@ -1,8 +1,10 @@
 // The tools to choose from.
+import browser
 import icons { Icon }
 import widgets/shortcuts
 import ../sim/hand { Tool }
 import ./bench
+import ./second_half
 import ./slider
 
 table label(tool: Tool) -> Str {
@@ -56,6 +58,7 @@ pub view Tray() {
         step={slider.step}
         disabled={@held is not :brine | :syrup}
         value={bench.student.millimolar}
+        on.mount={second_half.shield_from_touch(element)}
         on.input={bench.set_strength(value)}
       />
       <output>"{(F64(bench.student.millimolar) / 1000.0).to_fixed(2)} mol/L"</output>
