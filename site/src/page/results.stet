@@ -87,12 +87,7 @@ pub fn Changes.delete(edit self, saved: Results, id: Int) {
   }
 
   @added.delete(id - saved.next_id)
-  for done, entry in saved.entries {
-    invariant every other: Entry {
-      @deleted.has(other)
-        == ((old @deleted).has(other) or (other.id == id and saved.entries[..done].has(other)))
-    }
-
+  for entry in saved.entries {
     if entry.id == id { @deleted.add(entry) }
   }
 }

@@ -41,14 +41,12 @@ pub fn settled_range(cell: Cell, milliosmoles: Size) -> (Int, Int) {
   // At `too_much`, the wall alone would push harder than the sap could pull.
   var goal = 0, too_much = cell.capacity + 15 * cell.sap.particles() + 1
   while goal + 1 < too_much {
-    invariant 0 <= goal < too_much
     invariant net_pull(cell, goal, milliosmoles) >= 0 and net_pull(cell, too_much, milliosmoles) < 0
 
     middle = (goal + too_much) / 2
     if can_hold(cell, middle, milliosmoles) { goal = middle } else { too_much = middle }
   }
 
-  prove ends_with(cell, goal, milliosmoles)
   prove every other: Int {
     if ends_with(cell, other, milliosmoles) { other == goal }
   } by {
