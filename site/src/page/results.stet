@@ -95,6 +95,7 @@ pub fn Changes.delete(edit self, saved: Results, id: Int) {
 // Rows that another tab saves later aren't cleared.
 pub fn Changes.clear(edit self, saved: Results) {
   claim changed(saved, self).is_empty()
+  claim every entry: Entry { @deleted.has(entry) == saved.entries.has(entry) }
 
   @added.clear()
   @deleted = Set.of(saved.entries)
