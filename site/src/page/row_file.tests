@@ -1,12 +1,10 @@
 import random
 import ../sim/drop { Solution }
+import ../tests/helpers/files { file_of, header }
 import ./balances { final_water }
 import ./results { Results }
 
-const header = "slide,liquid,mol_per_l,turgid,limp,plasmolyzed,broken,percent_plasmolyzed"
 const good = "1,sugar,0.34,29,16,22,0,32.8"
-
-fn file_of(lines: [Text]) -> Text { "{header}\n{lines.join("\n")}\n" }
 
 fn downloaded(rows: [Row]) -> Text {
   var kept = Results()
