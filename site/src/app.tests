@@ -1,45 +1,20 @@
 import random
 import shading { Vec2, vec2 }
-import test_tabs { BrowserTab, TestColor, css, open_blank_tab, open_tab, wait }
+import test_tabs { BrowserTab, css, open_tab, wait }
 import ./sim/drop { Solution }
 import ./sim/grid
 import ./sim/paper { Edge }
-import ./sim/skin { Chamber }
+import ./sim/skin
+import ./tests/helpers/microscope {
+  bystander, chamber_near, color_of, look, open_microscope, open_with, papered_edges, pass_time,
+  pixel_of, zoom_in,
+}
+import ./tests/helpers/panel {
+  broken_count, drops_of_brine, expect_view, expect_whole_panel_in_sight, figures_in, invitation,
+  ledger_rows, supplied,
+}
 
 with test_tabs
-
-// The GPU is slow, since it's software, so it only draws when a test looks.
-fn open_microscope() -> BrowserTab {
-  tab = open_blank_tab()
-  tab.add_gpu()
-  tab.resize(960, 560)
-  tab.set_frame_rate(10)
-  tab.visit("/")
-  tab.set_gpu_drawing(false)
-  tab
-}
-
-fn look(tab: BrowserTab) {
-  tab.set_gpu_drawing(true)
-  wait(200ms)
-}
-
-fn pass_time(tab: BrowserTab, time: Duration) {
-  tab.set_gpu_drawing(false)
-  wait(time)
-}
-
-// Where a place should be drawn, if 156 by 116 squares are fitted in the middle of the canvas.
-fn pixel_of(tab: BrowserTab, place: Vec2) -> (F64, F64) {
-  box = tab.bounding_box(css("canvas"))
-  scale = min(box.width / 156.0, box.height / 116.0)
-  (box.width / 2.0 + F64(place.x - 72.0) * scale, box.height / 2.0 + F64(place.y - 52.0) * scale)
-}
-
-fn color_of(tab: BrowserTab, place: Vec2) -> TestColor {
-  (x, y) = pixel_of(tab, place)
-  tab.color_at(css("canvas"), x, y)
-}
 
 fn point_to(tab: BrowserTab, place: Vec2) {
   (x, y) = pixel_of(tab, place)
@@ -53,149 +28,6 @@ fn hold(tab: BrowserTab, place: Vec2, time: Duration) {
   tab.pointer_up()
 }
 
-fn chamber_near(place: Vec2) -> Chamber {
-  skin.peel(1).min_by(chamber => (chamber.center - place).length()) else panic("there's no skin")
-}
-
-// A place that's just inside a cell's farthest corner.
-fn far_end(chamber: Chamber) -> Vec2 {
-  corner = chamber.corners.max_by(it => (it - chamber.center).length()) else chamber.center
-  chamber.center.mix(corner, 0.8)
-}
-
-fn is_purple(color: TestColor) -> Bool { color.r > color.g + 30 and color.b > color.g + 30 }
-
-fn is_aqua(color: TestColor) -> Bool { color.g > color.r + 15 and color.b > color.r + 15 }
-
-fn is_orange(color: TestColor) -> Bool { color.r > color.g and color.g > color.b + 15 }
-
-fn is_dart(color: TestColor) -> Bool { color.b > color.r + 100 and color.b > color.g + 60 }
-
-fn is_grain(color: TestColor) -> Bool { is_aqua(color) and color.g < 195 }
-
-// Searches a few squares round a place, for something that's small and moving.
-fn shows_near(tab: BrowserTab, place: Vec2, is_wanted: fn(TestColor) -> Bool) -> Bool {
-  (x, y) = pixel_of(tab, place)
-  for down in -10..10 {
-    for across in -16..16 {
-      if is_wanted(tab.color_at(css("canvas"), x + F64(across), y + F64(down))) { return true }
-    }
-  }
-
-  false
-}
-
-test "a cell pulls away from its wall in brine, and deepens in color" {
-  set_time_limit(16m)
-  tab = open_microscope()
-  cell = chamber_near(vec2(20, 52))
-  look(tab)
-  plump = color_of(tab, cell.center)
-  expect is_purple(plump) and is_purple(color_of(tab, far_end(cell)))
-  expect color_of(tab, cell.corners[0]).b < 140 and is_orange(color_of(tab, cell.corners[0]))
-  expect tab.texts(css(".census li"))
-    == ["{skin.peel(1).size} turgid", "0 limp", "0 plasmolyzed", "0 broken"]
-  expect tab.texts(css(".balance span")) == ["Sap 346 mOsm", "Bath 0 mOsm", "Wall 8.4 bar"]
-  expect tab.texts(css(".chart p")) == ["108% full, at 20 °C"]
-
-  hold(tab, vec2(4, 52), 6s)
-  look(tab)
-  expect not is_purple(color_of(tab, far_end(cell)))
-  expect color_of(tab, cell.center).g < plump.g - 20
-  expect is_aqua(color_of(tab, vec2(3, 40))) and not is_aqua(color_of(tab, vec2(140, 10)))
-
-  expect tab.texts(css(".cell .condition")) == ["Plasmolyzed"]
-  expect tab.is_visible("Water is leaving, toward the stronger solution.")
-
-  expect shows_near(tab, cell.center + vec2(0, 2.5), is_dart)
-  expect shows_near(tab, vec2(6, 62), is_grain)
-
-  wall = color_of(tab, chamber_near(vec2(100, 52)).corners[0])
-  expect wall.g > 160 and wall.r > wall.g + 15
-
-  bulb = color_of(tab, vec2(11.8, 37))
-  expect bulb.r > 150 and bulb.g < 100 and bulb.b < 100
-}
-
-test "the needle drains a cell, and the flame glows, each where it's held" {
-  set_time_limit(16m)
-  tab = open_microscope()
-  (cell, open_water) = (chamber_near(vec2(60, 30)), vec2(130, 100))
-  tab.click("Needle")
-  hold(tab, far_end(cell), 100ms)
-  pass_time(tab, 4s)
-  expect tab.is_visible("A needle tore its membrane, which can't hold the sap in.")
-  expect tab.is_visible("1 broken")
-  tab.click("Flame")
-  hold(tab, open_water, 2s)
-  look(tab)
-  expect color_of(tab, open_water) == TestColor { r: 255, g: 255, b: 231, a: 255 }
-  expect is_orange(color_of(tab, open_water + vec2(3, 0)))
-    and not is_orange(color_of(tab, vec2(10, 100)))
-
-  // The sap has gone from one end of the cell, and has stained the water at the other.
-  drained = color_of(tab, cell.center.mix(far_end(cell), -0.9))
-  stained = color_of(tab, cell.center.mix(far_end(cell), 0.85))
-  expect drained.g > 160
-  expect stained.r > stained.b and stained.b > stained.g + 20
-
-  wound = color_of(tab, far_end(cell))
-  expect (wound.r, wound.b) == (129, 129)
-}
-
-test "sugar tints the water amber, and rinsing clears it" {
-  set_time_limit(16m)
-  tab = open_microscope()
-  corner = vec2(6, 6)
-  tab.click("Sugar")
-  hold(tab, corner, 1s)
-  look(tab)
-  expect is_orange(color_of(tab, vec2(4, 9)))
-
-  tab.click("Water")
-  hold(tab, corner, 2s)
-  look(tab)
-  expect not is_orange(color_of(tab, vec2(4, 9)))
-}
-
-test "the paper moves opposite the pipette, and the slide outlasts the GPU" {
-  set_time_limit(16m)
-  tab = open_microscope()
-  (left, right) = (vec2(-2, 52), vec2(146, 52))
-  look(tab)
-  expect color_of(tab, left).g < 80 and color_of(tab, right).g > 160
-
-  hold(tab, vec2(138, 98), 1s)
-  tab.lose_gpu(missing_for: 1s)
-  pass_time(tab, 2200ms)
-  look(tab)
-  expect color_of(tab, left).g > 160 and color_of(tab, right).g < 80
-  expect is_aqua(color_of(tab, vec2(135, 101)))
-
-  tab.click("Fresh slide")
-  pass_time(tab, 200ms)
-  look(tab)
-  expect not is_aqua(color_of(tab, vec2(135, 101)))
-}
-
-// The edges at which paper is drawn, just beyond the coverslip.
-fn papered_edges(tab: BrowserTab) -> List<Edge> {
-  look(tab)
-  Edge.all.filter(edge => color_of(tab, grid.middle + (grid.middle + 2.0) * edge.outward).g > 80)
-}
-
-test "the one strip of paper goes to the bottom and to the top, and is centered there" {
-  set_time_limit(16m)
-  (drop, edge, y) = each((vec2(72, 4), Edge.bottom, F32(106)), (vec2(60, 100), Edge.top, F32(-2)))
-  tab = open_with("Sugar")
-  hold(tab, drop, 1s)
-  expect papered_edges(tab) == [edge]
-  for side in [F32(-1), 1] {
-    end = vec2(72.0 + side * F32(paper.width) / 2.0, y)
-    expect color_of(tab, end - vec2(side, 0)).g > 160 and color_of(tab, end + vec2(side, 0)).g < 80
-  }
-}
-
 test "the number keys choose tools, and only solutions have a strength" {
   tab = open_tab("/")
   tab.type("Strength", "250")
@@ -205,104 +37,6 @@ test "the number keys choose tools, and only solutions have a strength" {
   expect tab.texts(css(".tool[aria-pressed=true]")) == ["Needle"]
   expect tab.is_visible("Prick a cell, or scratch across several.")
   expect tab.is_disabled("Strength")
-}
-
-test "a browser with no GPU is told so" {
-  expect open_tab("/").is_visible("This page needs WebGPU.")
-}
-
-test "the ledger accounts for a drop that's let fall by the keyboard" {
-  set_time_limit(16m)
-  tab = open_microscope()
-  tab.press_in(css("canvas"), "left")
-  tab.press("space")
-  pass_time(tab, 1s)
-  tab.click("Ledger")
-  expect tab.texts(css("tbody tr")) == [
-    "Water 186,358,128,160 33,595,615,047 151,768,352,317 994,160,796 0",
-    "Salt 31,175,560 0 31,175,560 0 0",
-    "Sugar 186,409,750 186,409,750 0 0 0",
-    "Pigment 10,505,920,000 10,505,920,000 0 0 0",
-  ]
-}
-
-// The figures in a row of the ledger.
-fn figures_in(row: Str) -> List<Int> {
-  row.replace(",", "").split(' ').list().filter_map(word => word.to_int())
-}
-
-test "the ledger finds salt and a broken cell's sap in the bath and on the paper" {
-  set_time_limit(16m)
-  tab = open_microscope()
-  tab.click("Brine")
-  hold(tab, vec2(132, 52), 100ms)
-  tab.click("Needle")
-  hold(tab, chamber_near(vec2(140, 52)).center, 100ms)
-
-  // Rinsing from the left takes the paper back to the right, where both of those are.
-  tab.click("Water")
-  hold(tab, vec2(47, 52), 3s)
-  expect tab.is_visible("1 broken")
-
-  tab.click("Ledger")
-  expect tab.texts(css("thead th"))
-    == ["Substance", "Put on the slide", "In the cells", "In the bath", "On the paper", "Missing"]
-  rows = tab.texts(css("tbody tr"))
-  expect rows.size == 4
-  expect rows[2].starts_with("Sugar 186,409,750 ")
-  expect rows[3].starts_with("Pigment 10,505,920,000 ")
-  for row in rows {
-    [supplied, in_cells, in_bath, on_paper, missing] =
-      figures_in(row) else panic("a figure is missing")
-    expect in_bath > on_paper > 0 and (in_cells == 0) == row.starts_with("Salt")
-    expect supplied == in_cells + in_bath + on_paper and missing == 0
-  }
-}
-
-fn ledger_rows(tab: BrowserTab) -> List<Text> {
-  tab.click("Ledger")
-  rows = tab.texts(css("tbody tr"))
-  tab.click("Close")
-  rows
-}
-
-// A drop of brine pours this much salt in each of its ten steps.
-const salt_per_step = 3_117_556
-
-test "the ledger of a slide that's paused in mid-drop has all that was poured" {
-  set_time_limit(16m)
-  tab = open_with("Brine")
-  hold(tab, vec2(72, 52), 300ms)
-  tab.click("Pause")
-  wait(200ms)
-  expect figures_in(ledger_rows(tab)[1])[0] == 9 * salt_per_step
-}
-
-// Pointing at another cell and back has everything read afresh.
-test "after a pause at any step, every figure is that step's" {
-  set_time_limit(16m)
-  tab = open_with("Brine")
-  tab.set_frame_rate(30)
-  (watched, other) = (chamber_near(vec2(72, 52)).center, chamber_near(vec2(30, 30)).center)
-  hold(tab, watched, 100ms)
-
-  var salt = List<Int>()
-  for _ in 0..6 {
-    tab.press_in("Pause", "enter")
-    wait(100ms)
-    (panel, rows) = (tab.texts(css(".cell, .census")), ledger_rows(tab))
-    salt.push(figures_in(rows[1])[0])
-    for place in [other, watched] {
-      point_to(tab, place)
-      wait(100ms)
-    }
-
-    expect tab.texts(css(".cell, .census")) == panel and ledger_rows(tab) == rows
-    tab.press_in("Resume", "enter")
-    wait(34ms)
-  }
-
-  for k in 1..6 { expect 0 < salt[k] - salt[k - 1] < salt_per_step * 3 / 2 }
 }
 
 test "the lesson drips by itself, waits while it's paused, and stops when the student takes over" {
@@ -372,35 +106,6 @@ fn drag(tab: BrowserTab, from: Vec2, to: Vec2) {
   tab.pointer_down()
   point_to(tab, to)
   tab.pointer_up()
-}
-
-// Points at three cells where they should now be drawn, and reads their numbers off the panel.
-fn expect_view(tab: BrowserTab, drawn_at: fn(Vec2) -> Vec2) {
-  for place in [vec2(52, 40), vec2(72, 52), vec2(80, 64)] {
-    cell = chamber_near(place)
-    id = skin.peel(1).find(cell) else panic("it's not in the skin")
-    point_to(tab, drawn_at(cell.center))
-    wait(200ms)
-    expect tab.texts(css(".cell h2")) == ["Cell {id + 1}"]
-  }
-}
-
-fn open_with(tool: Str) -> BrowserTab {
-  tab = open_microscope()
-  tab.click(tool)
-  wait(200ms)
-  tab
-}
-
-fn broken_count(tab: BrowserTab) -> Int {
-  wait(400ms)
-  figures_in(tab.texts(css(".census li.broken"))[0])[0]
-}
-
-// Each has a little over 31 million units of salt.
-fn drops_of_brine(tab: BrowserTab) -> Int {
-  wait(700ms)
-  figures_in(ledger_rows(tab)[1])[0].ceil_div(32_000_000)
 }
 
 // Cell 27 is at 8.152 bar, cells 15 and 48 are at 6.351, and cells 46 and 62 are at 6.256.
@@ -655,10 +360,6 @@ fn Device.move_to_pixel(self, tab: BrowserTab, x: F64, y: F64) {
   }
 }
 
-fn zoom_in(tab: BrowserTab, times: Int) {
-  for _ in 0..times { tab.press_in("Zoom in", "enter") }
-}
-
 fn expect_only_broken(tab: BrowserTab, number: Int) {
   expect broken_count(tab) == 1
   if tab.is_enabled("Show all") { tab.click("Show all") }
@@ -797,9 +498,6 @@ test "a flame that's held off the picture warms nothing, even if an arrow is pre
 
 // ## Taking over from the lesson
 
-const invitation = "Touch the slide to take over."
-const bystander = vec2(30, 24)
-
 fn lit_tool(tab: BrowserTab) -> Text { tab.texts(css(".tool[aria-pressed=true]"))[0] }
 
 // The lesson has pricked one cell by then. Its flame is burning, but hasn't yet scalded any.
@@ -910,9 +608,6 @@ fn start_soak(tab: BrowserTab, tool: Str, millimolar: Int? = none) {
 }
 
 fn soak_status(tab: BrowserTab) -> Text { tab.texts(css(".soak [role=status]")).join("") }
-
-// How much water, salt and sugar have been put on the slide.
-fn supplied(tab: BrowserTab) -> List<Int> { ledger_rows(tab)[..3].map(row => figures_in(row)[0]) }
 
 fn expect_no_dripping(tab: BrowserTab) {
   wait(700ms)
@@ -1038,25 +733,6 @@ test "a soak's progress and Stop stay in sight with the slide, however the panel
       expect box.y >= panel.y and box.y + box.height <= F64(height)
       expect box.x >= panel.x and box.x + box.width <= F64(width)
     }
-  }
-}
-
-// The parts are in order from the top, so none covers another. The verdict ends the cell's reading.
-fn expect_whole_panel_in_sight(tab: BrowserTab) {
-  var bottom = 0.0
-  for part in [
-    css("aside h1"), css(".soak"), css(".verdict"), css(".census"), css("aside footer"),
-  ] {
-    box = tab.bounding_box(part)
-    expect box.y >= bottom
-    bottom = box.y + box.height
-  }
-
-  counts = [css("li.turgid"), css("li.limp"), css("li.plasmolyzed"), css("li.broken")]
-  for part in counts[..] + ["Pause", "Fresh slide", "Ledger", "Show me"] {
-    box = tab.bounding_box(part)
-    expect box.y >= 0.0 and box.y + box.height <= 560.0
-    expect box.x >= 640.0 and box.x + box.width <= 960.0
   }
 }
 
