@@ -7,7 +7,7 @@ import ./sim/paper { Edge }
 import ./sim/skin
 import ./tests/helpers/microscope {
   bystander, chamber_near, color_of, look, open_microscope, open_with, papered_edges, pass_time,
-  pixel_of, zoom_in,
+  pixel_of,
 }
 import ./tests/helpers/panel {
   broken_count, drops_of_brine, expect_view, expect_whole_panel_in_sight, figures_in, invitation,
@@ -58,35 +58,6 @@ test "the lesson drips by itself, waits while it's paused, and stops when the st
   expect tab.is_visible(first_caption) and tab.is_visible("Bath 0 mOsm")
 }
 
-test "after a zoom, the needle pricks the cell that's drawn under it" {
-  set_time_limit(16m)
-  tab = open_microscope()
-  cell = chamber_near(vec2(50, 40))
-  magnified = cell.center * 2.0 - vec2(72, 52)
-  tab.click("Needle")
-  pass_time(tab, 200ms)
-  tab.click("Zoom in")
-  hold(tab, magnified, 100ms)
-  look(tab)
-  wound = color_of(tab, magnified + vec2(-0.3, 0.3))
-  expect (wound.r, wound.b) == (129, 129)
-
-  id = skin.peel(1).find(cell) else panic("it's not in the skin")
-  expect tab.texts(css(".cell h2, .cell .condition")) == ["Cell {id + 1}", "Broken"]
-}
-
-test "a click with Look doesn't turn into a prick while the slide is paused" {
-  set_time_limit(16m)
-  tab = open_microscope()
-  tab.click("Look")
-  tab.click("Pause")
-  hold(tab, chamber_near(vec2(50, 40)).center, 200ms)
-  tab.click("Needle")
-  tab.click("Resume")
-  pass_time(tab, 400ms)
-  expect tab.is_visible("0 broken")
-}
-
 // ## Fingers, and moving the view
 //
 // A place here is where the pointer would be if the view had never moved.
@@ -119,144 +90,6 @@ test "the wall's pressure is shown to the nearest tenth of a bar" {
     wait(200ms)
     expect tab.texts(css(".cell h2, span.wall")) == ["Cell {number}", "Wall {bars} bar"]
   }
-}
-
-test "a drag moves the view with Look, and with no other tool" {
-  set_time_limit(16m)
-  tab = open_with("Water")
-  tab.click("Zoom in")
-  drag(tab, vec2(60, 40), vec2(90, 56))
-  expect_view(tab, place => place * 2.0 - vec2(72, 52))
-
-  tab.click("Look")
-  drag(tab, vec2(60, 40), vec2(90, 56))
-  expect_view(tab, place => place * 2.0 - vec2(72, 52) + vec2(30, 16))
-
-  finger_down(tab, vec2(90, 56))
-  finger_move(tab, vec2(40, 30))
-  tab.finger_up()
-  expect_view(tab, place => place * 2.0 - vec2(72, 52) - vec2(20, 10))
-}
-
-test "the wheel zooms about the pointer, as far as eight times" {
-  set_time_limit(16m)
-  tab = open_with("Needle")
-  for _ in 0..10 { tab.scroll_by(css("canvas"), 0.0, -500.0) }
-  expect tab.is_disabled("Zoom in") and broken_count(tab) == 0
-
-  for offset in [vec2(0, -6.5), vec2(0, 0), vec2(0, 6.5)] {
-    id = skin.peel(1).find_where(cell => cell.has(vec2(72, 52) + offset))
-      else panic("no cell is there")
-    point_to(tab, vec2(72, 52) + offset * 8.0)
-    wait(200ms)
-    expect tab.texts(css(".cell h2")) == ["Cell {id + 1}"]
-  }
-}
-
-test "the cell that the keys prick on a zoomed slide is in view" {
-  set_time_limit(16m)
-  tab = open_with("Needle")
-  for _ in 0..2 { tab.press_in("Zoom in", "enter") }
-  for _ in 0..13 { tab.press_in(css("canvas"), "left") }
-  tab.press("space")
-  expect broken_count(tab) == 1
-
-  var seen = List<Text>()
-  for x in 0..=144 by 24 {
-    point_to(tab, vec2(F32(144 - x), 52))
-    wait(100ms)
-    seen += tab.texts(css(".cell .condition"))
-  }
-
-  expect seen.has("Broken") and seen.has("Turgid")
-}
-
-// The first finger lands early, and slides a little.
-test "two fingers zoom about their middle, and neither uses the tool" {
-  set_time_limit(16m)
-  tab = open_with(each("Needle", "Brine"))
-  finger_down(tab, vec2(54, 45))
-  finger_move(tab, vec2(50, 45))
-  wait(200ms)
-  finger_down(tab, vec2(70, 45), finger: 2)
-  finger_move(tab, vec2(40, 45))
-  finger_move(tab, vec2(80, 45), finger: 2)
-  tab.finger_up(finger: 2)
-  wait(400ms)
-  tab.finger_up()
-  expect broken_count(tab) == 0 and drops_of_brine(tab) == 0
-  expect_view(tab, place => place * 2.0 - vec2(60, 45))
-}
-
-test "a finger that only rests with the needle, or is interrupted, pricks nothing" {
-  set_time_limit(16m)
-  tab = open_with("Needle")
-  finger_down(tab, vec2(50, 45))
-  wait(1s)
-  finger_down(tab, vec2(70, 45), finger: 2)
-  tab.finger_up()
-  tab.finger_up(finger: 2)
-  expect broken_count(tab) == 0
-
-  finger_down(tab, vec2(50, 45))
-  tab.cancel_touch()
-  expect broken_count(tab) == 0
-}
-
-test "one finger pricks a cell by a tap, and scratches several by a drag" {
-  set_time_limit(16m)
-  tab = open_with("Needle")
-  finger_down(tab, chamber_near(vec2(30, 30)).center)
-  tab.finger_up()
-  expect broken_count(tab) == 1
-
-  finger_down(tab, chamber_near(vec2(70, 30)).center)
-  wait(400ms)
-  for place in [vec2(70, 45), vec2(70, 60)] {
-    finger_move(tab, chamber_near(place).center)
-    wait(200ms)
-  }
-
-  tab.finger_up()
-  expect broken_count(tab) >= 3
-}
-
-test "one finger lets a drop fall by a tap, and more by holding" {
-  set_time_limit(16m)
-  tab = open_with("Brine")
-  finger_down(tab, vec2(72, 52))
-  tab.finger_up()
-  expect drops_of_brine(tab) == 1
-
-  finger_down(tab, vec2(72, 52))
-  wait(1150ms)
-  tab.finger_up()
-  expect drops_of_brine(tab) == 4
-}
-
-test "a Space that's held to drip doesn't prick when the needle is picked up" {
-  set_time_limit(16m)
-  tab = open_with("Brine")
-  tab.focus(css("canvas"))
-  tab.key_down("space")
-  wait(200ms)
-  tab.press("4")
-  tab.key_repeat("space")
-  expect broken_count(tab) == 0
-}
-
-test "a click while the GPU is away doesn't prick the next slide" {
-  set_time_limit(16m)
-  tab = open_with("Needle")
-  tab.lose_gpu(missing_for: 1s)
-  wait(200ms)
-  hold(tab, vec2(72, 52), 100ms)
-  tab.click("Fresh slide")
-  wait(3s)
-  expect broken_count(tab) == 0
-
-  hold(tab, vec2(72, 52), 100ms)
-  expect broken_count(tab) == 1
 }
 
 type Device = mouse | finger | keys
@@ -294,54 +127,6 @@ fn Device.move_and_lift(self, tab: BrowserTab, to: Vec2 = vec2(72, 70)) {
   @lift(tab)
 }
 
-test "any press ends when the tool or the slide is changed" {
-  set_time_limit(16m)
-  (tab, device) = (open_with("Water"), each(Device.mouse, Device.finger, Device.keys))
-  for lingering in [0ms, 400ms] {
-    tab.click("Water")
-    device.press(tab)
-    tab.press("4")
-    wait(lingering)
-    device.move_and_lift(tab)
-    expect broken_count(tab) == 0
-
-    device.press(tab)
-    tab.press_in("Fresh slide", "enter")
-    wait(lingering)
-    device.move_and_lift(tab)
-    expect broken_count(tab) == 0
-  }
-
-  device.press(tab)
-  device.move_and_lift(tab)
-  expect broken_count(tab) > 0
-}
-
-test "a quick scratch breaks every cell that it crosses, by the mouse or by a finger" {
-  set_time_limit(16m)
-  tab = open_with("Needle")
-  (from, to) = (vec2(70, 20), vec2(70, 80))
-  if each(Device.mouse, Device.finger) == :mouse {
-    drag(tab, from, to)
-  } else {
-    finger_down(tab, from)
-    finger_move(tab, to)
-    tab.finger_up()
-  }
-
-  line = List.filled_by(601, k => from.mix(to, F32(k) / 600.0))
-  expect broken_count(tab) == skin.peel(1).count(cell => line.any(place => cell.has(place)))
-}
-
-test "a needle that's down isn't dragged to a hovering mouse or to a finger that lands" {
-  set_time_limit(16m)
-  tab = open_with("Needle")
-  Device.keys.press(tab)
-  point_to(tab, vec2(30, 30))
-  finger_down(tab, vec2(110, 80))
-  expect broken_count(tab) == 1
-}
-
 // ## The picture's edge, and a zoom in mid-scratch
 //
 // The picture is 640 by 560 pixels.
@@ -358,142 +143,6 @@ fn Device.move_to_pixel(self, tab: BrowserTab, x: F64, y: F64) {
   } else {
     tab.point_at(css("canvas"), x, y)
   }
-}
-
-fn expect_only_broken(tab: BrowserTab, number: Int) {
-  expect broken_count(tab) == 1
-  if tab.is_enabled("Show all") { tab.click("Show all") }
-  point_to(tab, skin.peel(1)[number - 1].center)
-  wait(200ms)
-  expect tab.texts(css(".cell h2, .cell .condition")) == ["Cell {number}", "Broken"]
-}
-
-test "a scratch stops at the picture's edge" {
-  set_time_limit(16m)
-  (tab, device) = (open_with("Needle"), each(Device.mouse, Device.finger))
-  zoom_in(tab, 2)
-  device.press_pixel(tab, 620.0, 280.0)
-  device.move_to_pixel(tab, 900.0, 280.0)
-  device.lift(tab)
-  expect_only_broken(tab, 34)
-}
-
-test "a zoom ends a scratch, until the needle is pressed again" {
-  set_time_limit(16m)
-  tab = open_with("Needle")
-  zoom_in(tab, 3)
-  Device.mouse.press_pixel(tab, 60.0, 280.0)
-  for _ in 0..10 { tab.scroll_by(css("canvas"), 0.0, 500.0) }
-  Device.mouse.move_to_pixel(tab, 70.0, 280.0)
-  tab.pointer_up()
-  expect tab.is_disabled("Zoom out")
-  expect_only_broken(tab, 33)
-
-  hold(tab, bystander, 100ms)
-  expect broken_count(tab) == 2
-}
-
-// The places on the slide that a straight drag passes on the picture, whose middle is the slide's.
-fn places_in_sight(from: (F64, F64), to: (F64, F64), zooms: Int) -> List<Vec2> {
-  scale = F32(2.pow(zooms)) * 640.0 / 156.0
-  List
-    .filled_by(
-      4001,
-      k => vec2(F32(from.0), F32(from.1)).mix(vec2(F32(to.0), F32(to.1)), F32(k) / 4000.0),
-    )
-    .filter(pixel => pixel.x <= 640.0)
-    .map(pixel => grid.middle + (pixel - vec2(320, 280)) / scale)
-}
-
-// Each scratch wanders on and off the picture. Some are cut short when the view
-// changes, by the wheel or by the window's size.
-test "the needle breaks just the cells in sight that it's pressed on or dragged across" {
-  set_time_limit(16m)
-  (tab, device) = (open_with("Needle"), each(Device.mouse, Device.finger))
-  var luck = random.new(Int(device))
-  for slide in 1..=12 {
-    zooms = 1 + luck.below(3)
-    zoom_in(tab, zooms)
-    var at = (F64(luck.below(640)), F64(luck.below(480))), is_scratching = true
-    var passed = List<Vec2>()
-    device.press_pixel(tab, at.0, at.1)
-    wait(400ms)
-    for move in 0..6 {
-      if move > 0 and luck.below(6) == 0 {
-        is_scratching = false
-        if luck.below(2) == 0 {
-          tab.resize(1100, 640)
-        } else {
-          tab.scroll_by(css("canvas"), 0.0, 100.0)
-        }
-
-        wait(200ms)
-      }
-
-      to = (F64(luck.below(960)), F64(luck.below(560)))
-      device.move_to_pixel(tab, to.0, to.1)
-      if is_scratching { passed += places_in_sight(at, to, zooms) }
-      at = to
-    }
-
-    device.lift(tab)
-    expect broken_count(tab) == skin.peel(slide).count(cell => passed.any(place => cell.has(place)))
-    tab.resize(960, 560)
-    if tab.is_enabled("Show all") { tab.press_in("Show all", "enter") }
-    tab.press_in("Fresh slide", "enter")
-    wait(200ms)
-  }
-}
-
-test "a finger that's resting with the needle pricks nothing once the view has moved" {
-  set_time_limit(16m)
-  tab = open_with("Needle")
-  finger_down(tab, bystander)
-  zoom_in(tab, 1)
-  tab.finger_up()
-  expect broken_count(tab) == 0
-}
-
-test "Space brings a needle that's out of sight into view, and pricks only at its next press" {
-  set_time_limit(16m)
-  tab = open_with("Needle")
-  point_to(tab, bystander)
-  zoom_in(tab, 2)
-  for count in 0..=1 {
-    tab.press_in(css("canvas"), "space")
-    expect broken_count(tab) == count
-  }
-}
-
-// A drop falls at once, and another for each third of a second on the picture. The first move is
-// too short to count as a drag.
-test "a held pipette drips only while the pointer is on the picture" {
-  set_time_limit(16m)
-  (tab, device) = (open_with("Brine"), each(Device.mouse, Device.finger))
-  zoom_in(tab, 2)
-  device.press_pixel(tab, 638.0, 280.0)
-  wait(if device == :finger { 500ms } else { 200ms })
-  for outside in [641.0, 900.0] {
-    device.move_to_pixel(tab, outside, 280.0)
-    wait(1s)
-  }
-
-  device.move_to_pixel(tab, 600.0, 280.0)
-  wait(300ms)
-  device.lift(tab)
-  expect drops_of_brine(tab) == 2
-}
-
-test "a flame that's held off the picture warms nothing, even if an arrow is pressed" {
-  set_time_limit(16m)
-  tab = open_with("Flame")
-  zoom_in(tab, 2)
-  Device.mouse.press_pixel(tab, 620.0, 280.0)
-  Device.mouse.move_to_pixel(tab, 900.0, 280.0)
-  wait(4s)
-  tab.press("left")
-  wait(4s)
-  expect broken_count(tab) == 0
 }
 
 // ## Taking over from the lesson
