@@ -1,7 +1,7 @@
 // Add file, and what the page says of a file. row_file.tests has the many ways to write a row.
 import test_tabs { BrowserTab, css, open_blank_tab }
 import ./helpers/files { file_a, file_b, header, rows_of_b }
-import ./helpers/results { answers, choose, downloaded, open_results, rough, table_rows }
+import ./helpers/results { answers, choose, downloaded, open_results, reopen, rough, table_rows }
 
 with test_tabs
 
@@ -21,8 +21,7 @@ test "files add their rows in order, repeats too, and those are like any others"
   expect choose(tab, "b.csv", file_b) == "Added 3 rows from b.csv."
   expect half_points(tab) == ["0.364 mol/L, 364 mOsm, 8.9 bar", in_brine]
 
-  tab.reload()
-  tab.click("Results")
+  reopen(tab)
   expect table_rows(tab).size == 8 and downloaded(tab) == file_a + rows_of_b + rows_of_b
   for _ in 0..3 { tab.click("Delete row 3") }
   expect downloaded(tab) == file_a + rows_of_b

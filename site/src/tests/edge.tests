@@ -12,12 +12,14 @@ import ./helpers/panel { broken_count, drops_of_brine }
 // `open_microscope` says why a test needs its own time limit.
 with test_tabs
 
-fn expect_only_broken(tab: BrowserTab, number: Int) {
-  expect broken_count(tab) == 1
+fn expect_only_broken(tab: BrowserTab, numbers: [Int]) {
+  expect broken_count(tab) == numbers.size
   if tab.is_enabled("Show all") { tab.click("Show all") }
-  mouse.move(tab, :place(skin.peel(1)[number - 1].center))
-  wait(200ms)
-  expect tab.texts(css(".cell h2, .cell .condition")) == ["Cell {number}", "Broken"]
+  for number in numbers {
+    mouse.move(tab, :place(skin.peel(1)[number - 1].center))
+    wait(200ms)
+    expect tab.texts(css(".cell h2, .cell .condition")) == ["Cell {number}", "Broken"]
+  }
 }
 
 // The places on the slide that a straight drag passes on the picture, whose middle is the slide's.
@@ -39,7 +41,17 @@ test "a scratch stops at the picture's edge" {
   device.press(tab, :pixel(620.0, 280.0))
   device.move(tab, :pixel(900.0, 280.0))
   device.lift(tab)
-  expect_only_broken(tab, 34)
+  expect_only_broken(tab, [34])
+}
+
+test "a scratch goes on from where the pointer comes back, and skips what's between" {
+  set_time_limit(16m)
+  tab = open_with("Needle")
+  zoom_in(tab, 2)
+  mouse.press(tab, :pixel(620.0, 100.0))
+  for (x, y) in [(900.0, 100.0), (900.0, 420.0), (620.0, 420.0)] { mouse.move(tab, :pixel(x, y)) }
+  mouse.lift(tab)
+  expect_only_broken(tab, [28, 29, 40])
 }
 
 test "a zoom ends a scratch, until the needle is pressed again" {
@@ -51,7 +63,7 @@ test "a zoom ends a scratch, until the needle is pressed again" {
   mouse.move(tab, :pixel(70.0, 280.0))
   mouse.lift(tab)
   expect tab.is_disabled("Zoom out")
-  expect_only_broken(tab, 33)
+  expect_only_broken(tab, [33])
 
   mouse.click(tab, :place(bystander), held: 100ms)
   expect broken_count(tab) == 2

@@ -1,13 +1,20 @@
 // The tools, the slider, the figures of one cell, and how the panel fits.
-import test_tabs { css, open_tab, wait }
+import test_tabs { BrowserTab, css, open_tab, wait }
 import ../sim/skin
 import ./helpers/devices { mouse }
 import ./helpers/microscope { open_microscope, open_with }
 import ./helpers/panel { expect_whole_panel_in_sight, invitation }
-import ./helpers/soaks { soak_status, start_soak }
+import ./helpers/soaks { soak_in, soak_status, start_soak }
 
 // `open_microscope` says why a test needs its own time limit.
 with test_tabs
+
+// How much of its track each bar fills, for Sap, Bath and Wall.
+fn bar_percents(tab: BrowserTab) -> List<Int> {
+  [css("i.sap"), css("i.bath"), css("i.wall")].filter_map(
+    bar => tab.attribute(bar, "style")?.replace("width:", "").cut('%').0.trim().to_int()
+  )
+}
 
 test "the number keys choose tools, and only solutions have a strength" {
   tab = open_tab("/")
@@ -18,6 +25,26 @@ test "the number keys choose tools, and only solutions have a strength" {
   expect tab.texts(css(".tool[aria-pressed=true]")) == ["Needle"]
   expect tab.is_visible("Prick a cell, or scratch across several.")
   expect tab.is_disabled("Strength")
+}
+
+test "each of the slider's 96 stops reads its own strength" {
+  tab = open_tab("/")
+  for hundredths in 5..=100 {
+    tab.type("Strength", "{hundredths * 10}")
+    expect tab.texts(css("output")) == ["{hundredths / 100}.{(hundredths % 100).zero_pad(2)} mol/L"]
+  }
+}
+
+test "the bars weigh the sap against the bath and the wall" {
+  set_time_limit(16m)
+  tab = open_with("Look")
+  expect tab.texts(css(".cell h2")) == ["Cell 25"] and bar_percents(tab) == [57, 0, 57]
+
+  soak_in(tab, "Sugar", 1000)
+  expect soak_status(tab) == "Recorded a row: 100.0% plasmolyzed in 1.00 mol/L sugar."
+  expect tab.texts(css(".cell h2, .chart p, .balance span"))
+    == ["Cell 25", "37% full, at 20 °C", "Sap 1000 mOsm", "Bath 1000 mOsm", "Wall 0.0 bar"]
+  expect bar_percents(tab) == [100, 100, 0]
 }
 
 // Cell 27 is at 8.152 bar, cells 15 and 48 are at 6.351, and cells 46 and 62 are at 6.256.

@@ -1,6 +1,6 @@
 // The table in Results: what it shows, deleting and clearing, and how it fits.
 import test_tabs { css, open_blank_tab, open_tab }
-import ./helpers/results { open_results, saved, saved_row, table_rows, three_rows }
+import ./helpers/results { open_results, reopen, saved, saved_row, table_rows, three_rows }
 
 with test_tabs
 
@@ -53,8 +53,7 @@ test "the rows are cleared only after a yes" {
   tab.click("Clear all")
   tab.click("Clear")
   expect tab.is_visible("There are no rows yet.") and tab.is_focused("Close")
-  tab.reload()
-  tab.click("Results")
+  reopen(tab)
   expect tab.is_visible("There are no rows yet.")
 }
 

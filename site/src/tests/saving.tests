@@ -1,9 +1,9 @@
 // Rows that the browser has saved, tabs that share them, and saves that fail.
 import random
-import test_tabs { css, open_tab, role }
-import ./helpers/files { file_a, file_b, header, rows_of_b }
+import test_tabs { css, open_blank_tab, open_tab, role }
+import ./helpers/files { file_a, file_b, file_of, header, rows_of_b }
 import ./helpers/results {
-  choose, downloaded, open_results, saved, saved_row, table_rows, three_rows, warning,
+  choose, downloaded, open_results, reopen, saved, saved_row, table_rows, three_rows, warning,
 }
 
 with test_tabs
@@ -37,9 +37,18 @@ test "saved rows that make no sense are left out, and the page still works" {
 test "a saved row stays, though no slide could give it" {
   tab = open_results([saved_row("syrup", 380, 400, of: 427, slide: 0)])
   _ = choose(tab, "a.csv", file_a)
-  tab.reload()
-  tab.click("Results")
+  reopen(tab)
   expect table_rows(tab).size == 3 and table_rows(tab)[0] == "0 sugar 0.38 0 27 400 2 93.7"
+}
+
+test "rows that an earlier version saved still open, and new ones go after them" {
+  tab = open_blank_tab()
+  row = `{"slide":0,"liquid":"syrup","millimolar":380,"turgid":0,"limp":27,"plasmolyzed":400,"broken":2}`
+  tab.store(:local, "results", `{"entries":[{"id":4,"row":` + row + `}],"next_id":9}`)
+  tab.visit("/")
+  tab.click("Results")
+  _ = choose(tab, "c.csv", file_of(["1000000,water,0,65,0,0,0,"]))
+  expect table_rows(tab) == ["0 sugar 0.38 0 27 400 2 93.7", "1000000 water 0.00 65 0 0 0 0.0"]
 }
 
 // The first tab doesn't hear that the other has deleted the first row.
@@ -75,8 +84,7 @@ test "if the browser is full, a file's rows all show, and none of them is saved"
   tab.set_storage_full(true)
   _ = choose(tab, "b.csv", file_b)
   expect downloaded(tab) == file_a + rows_of_b
-  tab.reload()
-  tab.click("Results")
+  reopen(tab)
   expect downloaded(tab) == file_a
 }
 
@@ -95,10 +103,28 @@ test "once there's room, a tab saves the rows that it couldn't, and keeps the ot
   for each_tab in [tab, other] {
     expect downloaded(each_tab) == file_a + second + rows_of_b + third
     expect not each_tab.has_text(css("body"), warning)
-    each_tab.reload()
-    each_tab.click("Results")
+    reopen(each_tab)
     expect downloaded(each_tab) == file_a + second + rows_of_b + third
   }
+}
+
+test "a delete that isn't saved is undone by a reload, or else saved with the next change" {
+  tab = open_results([])
+  _ = choose(tab, "a.csv", file_a)
+  [first, second] = table_rows(tab) else panic("a row is missing")
+  tab.set_storage_full(true)
+  tab.click("Delete row 1")
+  expect table_rows(tab) == [second] and tab.is_visible(warning)
+  reopen(tab)
+  expect table_rows(tab) == [first, second]
+
+  tab.click("Delete row 1")
+  expect tab.is_visible(warning)
+  tab.set_storage_full(false)
+  _ = choose(tab, "c.csv", file_of(["1,water,0,67,0,0,0,"]))
+  expect not tab.is_visible(warning)
+  reopen(tab)
+  expect table_rows(tab) == ["1 sugar 0.38 10 17 40 0 59.7", "1 water 0.00 67 0 0 0 0.0"]
 }
 
 test "each change that isn't saved is warned of, though the last warning was dismissed" {
@@ -153,8 +179,7 @@ test "whatever two tabs do, each change is saved or warned of, and no other row 
         owed[k].deleted += shown
       }
       :reload => {
-        tab.reload()
-        tab.click("Results")
+        reopen(tab)
         owed[k] = Owed {}
       }
       :fill | :free => {

@@ -3,7 +3,7 @@ import random
 import shading { vec2 }
 import test_tabs { BrowserTab, css, wait }
 import ./helpers/devices { finger, mouse }
-import ./helpers/files { file_b }
+import ./helpers/files { file_a, file_b }
 import ./helpers/microscope { chamber_near, open_microscope, open_with, pixel_of }
 import ./helpers/panel { broken_count }
 import ./helpers/results { choose, open_results, table_rows, warning }
@@ -96,6 +96,18 @@ test "a press that's later, or elsewhere, or after Escape, isn't a second half" 
 
     device.click(tab, :pixel(x, y))
     expect broken_count(tab) == count + 1
+  }
+}
+
+test "a double click on either answer to Clear all leaves Results open" {
+  tab = open_results([])
+  tab.resize(960, 560)
+  _ = choose(tab, "a.csv", file_a)
+  for (answer, rows) in [("Cancel", 2), ("Clear", 0)] {
+    tab.click("Clear all")
+    tab.double_click(answer)
+    expect tab.texts(css("dialog h2")) == ["How strong is the sap?"]
+    expect table_rows(tab).size == rows
   }
 }
 

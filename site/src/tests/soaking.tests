@@ -93,6 +93,27 @@ test "the needle, Stop, Fresh slide and Show me each end a soak with no row" {
   expect not tab.is_disabled("Soak") and read_results(tab).0.is_empty()
 }
 
+test "a soak's last words outlast Look but not a drop, and Stop takes its count away" {
+  set_time_limit(16m)
+  tab = open_with("Water")
+  tab.click("Soak")
+  wait(200ms)
+  recorded = "Recorded a row: 0.0% plasmolyzed in water."
+  expect soak_status(tab) == recorded
+  for (tool, said) in [("Look", recorded), ("Water", "")] {
+    tab.click(tool)
+    mouse.click(tab, :place(grid.middle), held: 100ms)
+    expect soak_status(tab) == said
+  }
+
+  start_soak(tab, "Sugar")
+  wait(1s)
+  expect soak_status(tab) == "Dripping 0.60 mol/L sugar."
+  expect tab.is_visible("0 of 67 cells have settled.")
+  tab.click("Stop")
+  expect tab.texts(css(".soak")) == ["Soak Results"]
+}
+
 test "a pipette or the flame ends a paused soak, by every device" {
   set_time_limit(16m)
   (tab, device) = (open_microscope(), each(mouse, finger, keys))

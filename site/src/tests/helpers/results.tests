@@ -43,6 +43,12 @@ pub fn open_results(rows: [Text]) -> BrowserTab {
   tab
 }
 
+// Reloads the page, and opens Results again.
+pub fn reopen(tab: BrowserTab) {
+  tab.reload()
+  tab.click("Results")
+}
+
 // ## Using the dialog
 
 pub const rough = "That's rough, so try a strength in between."
