@@ -1,7 +1,7 @@
 import random
 import ../sim/drop { Solution }
+import ../tests/helpers/balance_model { final_water }
 import ../tests/helpers/files { file_of, header }
-import ./balances { final_water }
 import ./results { Results }
 
 const good = "1,sugar,0.34,29,16,22,0,32.8"

@@ -1,6 +1,6 @@
 import ../sim/grid
 import ../sim/world { fresh_cells }
-import ./balances { final_water }
+import ../tests/helpers/balance_model { final_water }
 import ./possible
 
 fn sugar(millimolar: Size) -> Solution { Solution { liquid: :syrup, millimolar } }

@@ -2,6 +2,7 @@ import shading { vec2 }
 import ../page/ledger
 import ../page/readings
 import ../rules/cell { Cell, Membrane }
+import ../tests/helpers/balance_model { final_water }
 import ./paper { Edge }
 
 const left_edge = vec2(4, 52)
@@ -55,40 +56,29 @@ test "syrup shrinks a cell less than brine does, mole for mole" {
   expect salted.percent_full(near) + 10 < sugared.percent_full(near) < 90
 }
 
-// The water that a cell holds when its sap pulls just as hard as the bath and the wall push. It's
-// solved for here, and shares no code with the rules. `osmolar` is in moles of particles a liter.
-fn balanced_water(cell: Cell, osmolar: F64) -> F64 {
-  (sugar, capacity, outside) = (F64(cell.sap.sugar), F64(cell.capacity), osmolar / 55.5)
-  if sugar / capacity <= outside { return sugar / outside }
-
-  // sugar / water == outside + 0.07 * (water / capacity - 1)
-  (a, b) = (0.07 / capacity, outside - 0.07)
-  ((b * b + 4.0 * a * sugar).sqrt() - b) / (2.0 * a)
-}
-
 // Each cell is judged by the sugar and the capacity that it began with.
-fn World.expect_balance(self, fresh: [Cell], osmolar: F64, within: F64 = 0.0002) {
+fn World.expect_balance(self, fresh: [Cell], solution: Solution, within: F64 = 0.0002) {
   for id, cell in @slide.cells {
     if cell.membrane != :whole { continue }
-    expect (F64(cell.sap.water) / balanced_water(fresh[id], osmolar) - 1.0).abs() < within
+    expect (F64(cell.sap.water) / final_water(fresh[id], solution) - 1.0).abs() < within
   }
 }
 
 // The brine pulls every cell from its wall. The syrup is weak, so every wall still pushes.
 test "every unbroken cell settles at its balance in one solution, and again when it's rinsed" {
   set_time_limit(10m)
-  (solution, osmolar) = each((brine, 1.2), (Solution { liquid: :syrup, millimolar: 200 }, 0.2))
+  solution = each(brine, Solution { liquid: :syrup, millimolar: 200 })
   var world = World(3)
   fresh = world.slide.cells
   world.prick(grid.middle)
 
   world.irrigate(solution, 90)
-  world.expect_balance(fresh, osmolar)
+  world.expect_balance(fresh, solution)
   stretched = world.slide.cells.count(cell => cell.sap.water > cell.capacity)
   expect stretched == if solution == brine { 0 } else { fresh.size - 1 }
 
   world.irrigate(water, 90)
-  world.expect_balance(fresh, 0.0)
+  world.expect_balance(fresh, water)
   expect world.count(:whole) == fresh.size - 1
 }
 
@@ -106,7 +96,7 @@ fn expect_skin_reached(number: Int, solution: Solution, at: Vec2) {
   var world = World(number)
   fresh = world.slide.cells
   world.irrigate(solution, 120, at: at)
-  world.expect_balance(fresh, if solution == brine { 1.2 } else { 0.4 }, within: 0.1)
+  world.expect_balance(fresh, solution, within: 0.1)
 }
 
 // Places all round the coverslip, about 24 squares apart.
@@ -160,7 +150,7 @@ test "brine from above the coverslip runs in at the top, and reaches every cell"
   expect above.slide == inside.slide
 
   above.irrigate(brine, 119, at: vec2(72, -5))
-  above.expect_balance(fresh, 1.2, within: 0.1)
+  above.expect_balance(fresh, brine, within: 0.1)
   expect readings.census(above.slide.cells).map(tally => tally.count) == [0, 0, 67, 0]
 }
 
