@@ -105,8 +105,8 @@ pub spec fn is_osmosis(cell: Cell, bath: Mix, soaked: Cell, bath_after: Mix) -> 
     and (if gain < 0 { may_leave } else { not must_leave })
 }
 
-// The sap's strength, less the bath's and the wall's pressure, once `gain` units have crossed. It
-// shares no code with `suction`, so that a slip there can't change what's claimed.
+// The sap's strength, less the bath's and the wall's pressure, in millionths, once `gain` units
+// have crossed. It shares no code with `suction`, so that a slip there can't change what's claimed.
 spec fn net_pull(cell: Cell, bath: Mix, gain: Int) -> Int {
   water = cell.sap.water + gain
   inside = (2 * cell.sap.salt + cell.sap.sugar) * 1_000_000 / max(water, 1)
