@@ -21,6 +21,14 @@ pub fn square_at(place: Vec2) -> Int {
     + place.x.floor().to_int_clamped(0, columns - 1)
 }
 
+// Visits the squares that a box touches, a row at a time.
+pub fn each_square_in(top_left: Vec2, bottom_right: Vec2, visit: fn(Int)) {
+  (first, last) = (square_at(top_left), square_at(bottom_right))
+  for row in first / columns..=last / columns {
+    for column in first % columns..=last % columns { visit(row * columns + column) }
+  }
+}
+
 // `weight` falls smoothly from 1 in the middle of a patch to 0 at its rim.
 pub data Spot { square: Int, weight: F64 }
 
@@ -28,25 +36,19 @@ pub data Spot { square: Int, weight: F64 }
 pub fn patch(center: Vec2, radius: F32) -> List<Spot> {
   claim every spot in result { 0.0 <= spot.weight <= 1.0 }
 
-  (first, last) = (square_at(center - radius), square_at(center + radius))
   var spots = List<Spot>()
-  for row in first / columns..=last / columns {
+  each_square_in(center - radius, center + radius, square => {
     invariant every spot in spots { 0.0 <= spot.weight <= 1.0 }
 
-    for column in first % columns..=last % columns {
-      invariant every spot in spots { 0.0 <= spot.weight <= 1.0 }
-
-      square = row * columns + column
-      nearness = 1.0 - (center_of(square) - center).length_squared() / (radius * radius)
-      if nearness > 0.0 {
-        prove not (radius * radius < 0.0)
-        prove not ((center_of(square) - center).length_squared() < 0.0)
-        prove nearness <= 1.0
-        prove 0.0 <= nearness * nearness <= 1.0
-        spots.push(Spot { square, weight: F64(nearness * nearness) })
-      }
+    nearness = 1.0 - (center_of(square) - center).length_squared() / (radius * radius)
+    if nearness > 0.0 {
+      prove not (radius * radius < 0.0)
+      prove not ((center_of(square) - center).length_squared() < 0.0)
+      prove nearness <= 1.0
+      prove 0.0 <= nearness * nearness <= 1.0
+      spots.push(Spot { square, weight: F64(nearness * nearness) })
     }
-  }
+  })
 
   spots
 }

@@ -80,13 +80,9 @@ pub fn Chamber.new(corners: [Vec2]) -> Chamber {
     (top_left, bottom_right) = (top_left.min(corner), bottom_right.max(corner))
   }
 
-  (first, last) = (grid.square_at(top_left), grid.square_at(bottom_right))
-  for row in first / grid.columns..=last / grid.columns {
-    for column in first % grid.columns..=last % grid.columns {
-      square = row * grid.columns + column
-      if chamber.has(grid.center_of(square)) { chamber.squares.push(square) }
-    }
-  }
+  grid.each_square_in(top_left, bottom_right, square => {
+    if chamber.has(grid.center_of(square)) { chamber.squares.push(square) }
+  })
 
   chamber
 }
