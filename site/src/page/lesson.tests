@@ -1,4 +1,5 @@
-import ./readings { Condition }
+import ../rules/condition { Condition }
+import ./readings
 
 fn Lesson.play_until(edit self, edit world: World, scenes_done: Int) {
   while @scenes_done < scenes_done {

@@ -1,10 +1,10 @@
 // Which rows a slide could give, once it has settled.
 import ../rules/balance { is_near_balance, settled_range }
 import ../rules/cell { Cell, is_same_cell }
+import ../rules/condition { Condition, condition_with, counted_as, is_counted_as }
 import ../sim/drop { Solution }
 import ../sim/world { fresh_cells }
-import ./readings { Condition, condition_with }
-import ./row { Row, counted_as, has_settled, is_counted_as }
+import ./row { Row, has_settled }
 
 // Why a row can't be its slide's. `most` is how many of the slide's cells could settle as `what`.
 pub type Mismatch =

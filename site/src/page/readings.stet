@@ -1,5 +1,6 @@
 // What the panel says about the slide and its cells.
-import ../rules/cell { Capacity, Cell, wall_pressure, wall_stiffness }
+import ../rules/cell { Cell, wall_stiffness }
+import ../rules/condition { Condition, condition_of, count_in }
 import ../rules/mix { Mix, water_millimolar }
 import ../sim/world { World }
 import ./fraction { Fraction }
@@ -10,38 +11,12 @@ pub const decibars_per_osmole = 244
 // A cell is called balanced when its pull is off by no more than this many milliosmoles.
 const balance_slack = 4
 
-pub table Condition | label: Str {
-  turgid            | "Turgid"
-  limp              | "Limp"
-  plasmolyzed       | "Plasmolyzed"
-  broken            | "Broken"
-}
-
-fn condition_of(cell: Cell) -> Condition {
-  if cell.membrane == :whole { condition_with(cell.sap.water, cell.capacity) } else { :broken }
-}
-
-// The condition of an unbroken cell that has this much water.
-pub fn condition_with(water: Int, capacity: Capacity) -> Condition {
-  if wall_pressure(water, capacity) > 0 {
-    :turgid
-  } else if water * 100 / capacity >= 90 {
-    :limp
-  } else {
-    :plasmolyzed
-  }
-}
-
 pub fn percent_full(cell: Cell) -> Int { cell.sap.water * 100 / cell.capacity }
 
 pub data Tally { key condition: Condition, count: Int }
 
 pub fn census(cells: [Cell]) -> List<Tally> {
-  Condition.all.map(condition => Tally { condition, count: count(cells, condition) })
-}
-
-pub fn count(cells: [Cell], condition: Condition) -> Int {
-  cells.count(cell => condition_of(cell) == condition)
+  Condition.all.map(condition => Tally { condition, count: count_in(cells, condition) })
 }
 
 // `inside`, `outside` and `pressure` are in milliosmoles a liter, so that they can be compared.

@@ -2,10 +2,10 @@
 import json { Json }
 import ../rules/balance { is_near_balance }
 import ../rules/cell { Cell }
+import ../rules/condition { count_in, is_counted_as }
 import ../sim/drop { Liquid, Solution }
 import ../sim/grid
 import ./fraction { Fraction }
-import ./readings { Condition }
 
 // A cell covers at least one square.
 pub type Count = Int where 0 <= it <= grid.square_count
@@ -40,10 +40,10 @@ pub fn Row.new(slide: Int, solution: Solution, cells: [Cell]) -> Row {
     slide,
     liquid: solution.liquid,
     millimolar: if solution.liquid == :water { 0 } else { solution.millimolar },
-    turgid: readings.count(cells, :turgid),
-    limp: readings.count(cells, :limp),
-    plasmolyzed: readings.count(cells, :plasmolyzed),
-    broken: readings.count(cells, :broken),
+    turgid: count_in(cells, :turgid),
+    limp: count_in(cells, :limp),
+    plasmolyzed: count_in(cells, :plasmolyzed),
+    broken: count_in(cells, :broken),
   }
 }
 
@@ -68,22 +68,6 @@ pub spec fn Row.describes(self, slide: Int, solution: Solution, cells: [Cell]) -
     and @plasmolyzed == cells.count(cell => is_counted_as(cell, :plasmolyzed))
     and @broken == cells.count(cell => cell.membrane != :whole)
     and @turgid + @limp + @plasmolyzed + @broken == cells.size
-}
-
-pub spec fn is_counted_as(cell: Cell, condition: Condition) -> Bool {
-  cell.membrane == :whole and counted_as(cell.capacity, cell.sap.water) == condition
-}
-
-// A cell is turgid when its wall's pressure is a millionth or more, of the 70,000 that it has at
-// twice its capacity. It's plasmolyzed when it's less than nine tenths full.
-pub spec fn counted_as(capacity: Int, water: Int) -> Condition {
-  if (water - capacity) * 70_000 >= capacity {
-    :turgid
-  } else if water * 10 >= capacity * 9 {
-    :limp
-  } else {
-    :plasmolyzed
-  }
 }
 
 pub fn Row.unbroken(self) -> Int { @turgid + @limp + @plasmolyzed }
