@@ -16,6 +16,8 @@ pub fn Fraction.rounded(self) -> Int {
   Int((2 * @above + @below) / (2 * @below))
 }
 
+pub fn Fraction.rounded_down(self) -> Int { Int(@above / @below) }
+
 pub fn Fraction.to_fixed(self, places: Size) -> Text {
   require places > 0
 

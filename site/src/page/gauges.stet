@@ -36,18 +36,21 @@ view Chart(history: [Int]) {
 
 // Water stops moving when the two bars are the same length.
 view Balance(reading: Reading) {
-  scale = max(max(reading.inside, reading.outside + reading.pressure), 600)
+  (bars, decibars) = (reading.bars, reading.wall_decibars)
 
   <div class="balance">
-    <p><span class="sap">"Sap {reading.inside} mOsm"</span><small>"draws water in"</small></p>
-    <div class="bar"><i class="sap" style.width="{reading.inside * 100 / scale}%"></i></div>
+    <p>
+      <span class="sap">"Sap {reading.sap_milliosmoles} mOsm"</span>
+      <small>"draws water in"</small>
+    </p>
+    <div class="bar"><i class="sap" style.width="{bars.sap}%"></i></div>
     <div class="bar">
-      <i class="bath" style.width="{reading.outside * 100 / scale}%"></i>
-      <i class="wall" style.width="{reading.pressure * 100 / scale}%"></i>
+      <i class="bath" style.width="{bars.bath}%"></i>
+      <i class="wall" style.width="{bars.wall}%"></i>
     </div>
     <p>
-      <span class="bath">"Bath {reading.outside} mOsm"</span>
-      <span class="wall">"Wall {reading.decibars / 10}.{reading.decibars % 10} bar"</span>
+      <span class="bath">"Bath {reading.bath_milliosmoles} mOsm"</span>
+      <span class="wall">"Wall {decibars / 10}.{decibars % 10} bar"</span>
       <small>"drive it out"</small>
     </p>
   </div>

@@ -34,3 +34,12 @@ test "a strength is shown to the nearest milliosmole, with a half going up" {
   expect nearest_milliosmoles(Mix { water: 55_500_000, salt: 199_750 }) == 400
   expect nearest_milliosmoles(Mix {}) == 0
 }
+
+// A suction of 90 is 4.995 mOsm, and one of 91 is 5.05.
+test "a cell is in balance until it's pulled either way by 5 mOsm" {
+  cell = cell_settled_in(6000)
+  for (suction, is_balanced) in [(-91, false), (-90, true), (90, true), (91, false)] {
+    bath = Mix { water: 1_000_000, sugar: cell.sap.strength() - suction }
+    expect verdict(cell, bath).starts_with("In balance") == is_balanced
+  }
+}

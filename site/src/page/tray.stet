@@ -4,6 +4,7 @@ import icons { Icon }
 import widgets/shortcuts
 import ../sim/hand { Tool }
 import ./bench
+import ./fraction { molar }
 import ./second_half
 import ./slider
 
@@ -61,7 +62,7 @@ pub view Tray() {
         on.mount={second_half.shield_from_touch(element)}
         on.input={bench.set_strength(value)}
       />
-      <output>"{(F64(bench.student.millimolar) / 1000.0).to_fixed(2)} mol/L"</output>
+      <output>"{molar(bench.student.millimolar)} mol/L"</output>
     </div>
   </section>
 }
