@@ -5,7 +5,7 @@ import ../sim/world { last_slide }
 import ./fraction { molar }
 import ./logbook
 import ./row_file { Fault, Refusal }
-import ./sheet
+import ./row_lines
 import ./slider
 
 data Outcome { message: Text, is_refusal: Bool = false }
@@ -62,9 +62,9 @@ fn reason_for(refusal: Refusal) -> Text {
 fn in_words(fault: Fault) -> Text {
   match fault {
     :not_csv(kind) => "can't be read as CSV: {kind.message()}"
-    :wrong_header => "isn't the header, which should be {sheet.header.join(",")}"
+    :wrong_header => "isn't the header, which should be {row_lines.header.join(",")}"
     :wrong_field_count(count) =>
-      "has {count.with_noun("field", "fields")}, and should have {sheet.header.size}"
+      "has {count.with_noun("field", "fields")}, and should have {row_lines.header.size}"
     :missing(what) => "has no {what}"
     :not_whole(what) => "has a {what} that isn't a whole number, 0 or more"
     :too_large(what) => "has a {what} that's more than a slide could hold"

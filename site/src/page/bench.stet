@@ -9,8 +9,8 @@ import ../sim/drop { Solution }
 import ../sim/grid
 import ../sim/hand { Hand, Tool }
 import ../sim/world { SlideNumber, World, slide_after, steps_per_second }
+import ./accounts { Account, accounts_of }
 import ./eyepiece { Eyepiece }
-import ./ledger { Account }
 import ./lesson { Lesson }
 import ./logbook
 import ./notebook { Notebook }
@@ -244,7 +244,7 @@ fn keep_soaking(edit world: World) {
 
 fn take_readings(world: World, notes: Notebook) {
   @census = readings.census(world.slide.cells)
-  @accounts = ledger.accounts(world.slide)
+  @accounts = accounts_of(world.slide)
   @reading = Reading(world, notes.watched)
   @history = notes.history()
   @progress = @soaking?.progress(world.slide.cells)

@@ -7,7 +7,8 @@ import ./curve
 import ./graph { Graph }
 import ./logbook
 import ./second_half
-import ./sheet { Sheet }
+import ./results_table { ResultsTable }
+import ./row_lines
 
 pub view Report(on.close) {
   live entries = logbook.kept.entries
@@ -41,7 +42,7 @@ pub view Report(on.close) {
         <Answer liquid={:brine} line={@brine}/>
       </div>
     </div>
-    <Sheet entries={@entries} on.delete={logbook.delete(value)}/>
+    <ResultsTable entries={@entries} on.delete={logbook.delete(value)}/>
   </dialog.Dialog>
 }
 
@@ -62,6 +63,6 @@ action ask_to_clear() {
 
 fn download() {
   Files.download(
-    File([sheet.to_csv(logbook.kept.entries)], "onion-skin-results.csv", type: "text/csv")
+    File([row_lines.to_csv(logbook.kept.entries)], "onion-skin-results.csv", type: "text/csv")
   )
 }

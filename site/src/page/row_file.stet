@@ -4,7 +4,7 @@ import ../sim/drop { Liquid }
 import ../sim/world { SlideNumber, fresh_cells }
 import ./possible { Mismatch, is_possible }
 import ./row { Count, Row }
-import ./sheet
+import ./row_lines
 import ./slider
 
 pub const most_rows = 500
@@ -63,7 +63,7 @@ pub fn rows_in(text: Str) -> List<Row> fails Refusal {
       if rows.size == most_rows { fail :too_many_rows }
       rows.push(row_of(reader.row) catch fault { fail :bad_line(reader.line, fault) })
     } else {
-      if reader.row != sheet.header { fail :bad_line(reader.line, :wrong_header) }
+      if reader.row != row_lines.header { fail :bad_line(reader.line, :wrong_header) }
       has_header = true
     }
   }

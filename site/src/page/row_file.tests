@@ -9,7 +9,7 @@ const good = "1,sugar,0.34,29,16,22,0,32.8"
 fn downloaded(rows: [Row]) -> Text {
   var kept = Results()
   for row in rows { kept.add(row) }
-  sheet.to_csv(kept.entries)
+  row_lines.to_csv(kept.entries)
 }
 
 data Trial { slide: SlideNumber, liquid: Liquid, notch: u8, seed: u16 }

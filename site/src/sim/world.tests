@@ -1,5 +1,5 @@
 import shading { vec2 }
-import ../page/ledger
+import ../page/accounts { accounts_of }
 import ../page/readings
 import ../rules/cell { Cell, Membrane }
 import ../tests/helpers/balance_model { final_water }
@@ -161,7 +161,7 @@ test "a rinse from the bottom washes pigment onto the paper, and the ledger adds
   world.irrigate(water, 60, at: vec2(72, 100))
   expect world.paper.edge == :top and world.slide.blotted.pigment > world.slide.in_bath().pigment
 
-  rows = ledger.accounts(world.slide)
+  rows = accounts_of(world.slide)
   expect rows[3].on_paper == world.slide.blotted.pigment.with_commas()
   expect rows.map(row => row.missing) == ["0", "0", "0", "0"]
 }

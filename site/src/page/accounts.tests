@@ -14,7 +14,7 @@ test "the ledger follows a broken cell's sap, and a drop of brine, onto the pape
   slide.prick(0)
   slide.bleed(0, 0, 500_000)
   slide.blot(0, 250_000)
-  expect accounts(slide).map(row => row.line()) == [
+  expect accounts_of(slide).map(row => row.line()) == [
     "Water 3,160,000 1,620,000 1,155,000 385,000 0",
     "Salt 10,000 0 7,500 2,500 0",
     "Sugar 12,096 9,072 2,268 756 0",
