@@ -2,26 +2,26 @@
 import widgets/dialog
 import widgets/shortcuts
 import widgets/tooltips
-import ./page/bench
-import ./page/gauges { CellGauge, Census }
-import ./page/ledger { Ledger }
-import ./page/logbook
-import ./page/report { Report }
-import ./page/results { Changes, Results }
-import ./page/soak { Soak }
-import ./page/row { Row }
-import ./page/row_file
-import ./page/save_warning { SaveWarning }
-import ./page/second_half
-import ./page/soak_bar { SoakBar }
-import ./page/stage { Stage }
-import ./page/tray { Tray }
+import ./results/row { Row }
+import ./results/row_file
+import ./results/row_list { Changes, RowList }
+import ./results/soak { Soak }
 import ./rules/slide { Slide }
 import ./sim/hand { Hand }
 import ./sim/paper { Paper }
 import ./sim/tissue { Site }
 import ./sim/warmth { Warmth }
 import ./sim/world { World }
+import ./state/bench
+import ./state/row_store
+import ./state/second_half
+import ./views/gauges { CellGauge, Census }
+import ./views/ledger { Ledger }
+import ./views/results_dialog { ResultsDialog }
+import ./views/save_warning { SaveWarning }
+import ./views/soak_bar { SoakBar }
+import ./views/stage { Stage }
+import ./views/tray { Tray }
 
 // The page can't go around the steps whose claims say what's added, what breaks, where a cell
 // soaks and where the paper blots.
@@ -37,12 +37,12 @@ claim never uses Slide.blot except [Paper.step]
 // Only a soak or a file makes a row. A file's rows are added only once all of it has been taken.
 claim never uses Row.new except [Soak.step]
 claim never uses Row.from_file except [row_file.rows_in]
-claim before logbook.add_all(rows) { row_file.rows_in returned rows }
+claim before row_store.add_all(rows) { row_file.rows_in returned rows }
 
 // The rows are cleared only after a yes.
-claim before logbook.clear() { dialog.confirm returned true }
-claim never uses Results.clear except [logbook.clear]
-claim never uses Changes.clear except [logbook.clear]
+claim before row_store.clear() { dialog.confirm returned true }
+claim never uses RowList.clear except [row_store.clear]
+claim never uses Changes.clear except [row_store.clear]
 
 view Page() {
   var listener = shortcuts.Listener()
@@ -75,7 +75,7 @@ view Page() {
     if @shows_ledger {
       <Ledger rows={bench.accounts} on.close={@shows_ledger = false}/>
     }
-    if @shows_results { <Report on.close={@shows_results = false}/> }
+    if @shows_results { <ResultsDialog on.close={@shows_results = false}/> }
     <dialog.ConfirmDialog/>
     <SaveWarning/>
     <tooltips.Tooltips/>

@@ -1,6 +1,6 @@
 import shading { vec2 }
-import ../page/accounts { accounts_of }
-import ../page/readings
+import ../figures/accounts { accounts_of }
+import ../figures/readings
 import ../rules/cell { Cell, Membrane }
 import ../tests/helpers/balance_model { final_water }
 import ./paper { Edge }

@@ -1,19 +1,19 @@
 // A dialog with what the soaks have found.
 import browser
 import widgets/dialog
+import ../results/curve
+import ../results/row_lines
+import ../state/row_store
+import ../state/second_half
 import ./add_file { AddFile, FileNews }
 import ./answer { Answer }
-import ./curve
 import ./graph { Graph }
-import ./logbook
-import ./second_half
 import ./results_table { ResultsTable }
-import ./row_lines
 
-pub view Report(on.close) {
-  live entries = logbook.kept.entries
-  live sugar = curve.points(logbook.kept.rows(), :syrup)
-  live brine = curve.points(logbook.kept.rows(), :brine)
+pub view ResultsDialog(on.close) {
+  live entries = row_store.kept.entries
+  live sugar = curve.points(row_store.kept.rows(), :syrup)
+  live brine = curve.points(row_store.kept.rows(), :brine)
 
   fn close() {
     add_file.forget_outcome()
@@ -42,7 +42,7 @@ pub view Report(on.close) {
         <Answer liquid={:brine} line={@brine}/>
       </div>
     </div>
-    <ResultsTable entries={@entries} on.delete={logbook.delete(value)}/>
+    <ResultsTable entries={@entries} on.delete={row_store.delete(value)}/>
   </dialog.Dialog>
 }
 
@@ -55,7 +55,7 @@ action ask_to_clear() {
     accept: "Clear",
     is_destructive: true,
   ) {
-    logbook.clear()
+    row_store.clear()
     add_file.forget_outcome()
     Window.focus("close-report")
   }
@@ -63,6 +63,6 @@ action ask_to_clear() {
 
 fn download() {
   Files.download(
-    File([row_lines.to_csv(logbook.kept.entries)], "onion-skin-results.csv", type: "text/csv")
+    File([row_lines.to_csv(row_store.kept.entries)], "onion-skin-results.csv", type: "text/csv")
   )
 }

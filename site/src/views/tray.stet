@@ -2,11 +2,11 @@
 import browser
 import icons { Icon }
 import widgets/shortcuts
+import ../figures/fraction { molar }
+import ../results/slider
 import ../sim/hand { Tool }
-import ./bench
-import ./fraction { molar }
-import ./second_half
-import ./slider
+import ../state/bench
+import ../state/second_half
 
 table label(tool: Tool) -> Str {
   :brine  => "Brine"

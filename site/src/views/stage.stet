@@ -3,10 +3,10 @@ import browser
 import shading { vec2 }
 import extra/gestures { Motion }
 import extra/zoomable/buttons
+import ../draw/eyepiece { Eyepiece, most_zoom }
 import ../sim/hand { Tool }
-import ./bench
-import ./eyepiece { Eyepiece, most_zoom }
-import ./second_half { is_second_half }
+import ../state/bench
+import ../state/second_half { is_second_half }
 
 // How long the second finger of a pinch has to land.
 const pinch_delay = 300ms

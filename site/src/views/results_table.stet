@@ -1,9 +1,9 @@
 // The table of rows in Results.
 import icons { Icon }
 import extra/data_table
+import ../results/row_lines { lines_of }
+import ../results/row_list { Entry }
 import ./columns { figures, words }
-import ./results { Entry }
-import ./row_lines { lines_of }
 
 pub view ResultsTable(entries: List<Entry>, on.delete: Int) {
   live columns = [

@@ -1,6 +1,6 @@
 // The panel's figures: one cell's reading, and a count of them all.
-import ./notebook { history_size }
-import ./readings { Reading, Tally }
+import ../figures/cell_watch { history_size }
+import ../figures/readings { Reading, Tally }
 
 pub view CellGauge(reading: Reading, history: [Int]) {
   <section class="cell" aria-label="The outlined cell">

@@ -1,13 +1,13 @@
 import random
+import ../results/row_list { RowList }
 import ../sim/drop { Solution }
 import ../tests/helpers/balance_model { final_water }
 import ../tests/helpers/files { file_of, header }
-import ./results { Results }
 
 const good = "1,sugar,0.34,29,16,22,0,32.8"
 
 fn downloaded(rows: [Row]) -> Text {
-  var kept = Results()
+  var kept = RowList()
   for row in rows { kept.add(row) }
   row_lines.to_csv(kept.entries)
 }

@@ -1,16 +1,16 @@
 // Keeps the results in the browser, where it allows that, and otherwise until the page is left.
 import storage
-import ./results { Changes, Results }
-import ./row { Row }
+import ../results/row { Row }
+import ../results/row_list { Changes, RowList }
 
 const key = "results"
 
 // A slot whose save has failed stops hearing other tabs, so the one that's read never saves.
-live reader = storage.slot(key, Results())
-live writer = storage.slot(key, Results(), shows_notice: false)
+live reader = storage.slot(key, RowList())
+live writer = storage.slot(key, RowList(), shows_notice: false)
 var unsaved = Changes()
 
-pub live kept: Results = with_changes(@reader.value, @unsaved)
+pub live kept: RowList = with_changes(@reader.value, @unsaved)
 
 // Whether the latest change wasn't saved, and the student has yet to dismiss that.
 pub var has_warning = false
@@ -54,7 +54,7 @@ fn save() {
   @reader.read_again()
 }
 
-fn with_changes(take results: Results, changes: Changes) -> Results {
+fn with_changes(take results: RowList, changes: Changes) -> RowList {
   results.apply(changes)
   results
 }

@@ -1,6 +1,6 @@
 // How many cells one liquid plasmolyzes at each strength, and where that comes to half of them.
+import ../figures/fraction { Fraction }
 import ../sim/drop { Liquid }
-import ./fraction { Fraction }
 import ./row { Row }
 
 // An answer is rough if the points on either side of it are more than this many mOsm apart.

@@ -1,8 +1,8 @@
 // The button that starts and stops a soak, and what the soak has to say.
+import ../figures/fraction { molar }
+import ../results/soak { Ending }
 import ../sim/drop { Liquid }
-import ./bench
-import ./fraction { molar }
-import ./soak { Ending }
+import ../state/bench
 
 pub view SoakBar(on.results) {
   live is_running = bench.soaking is not none

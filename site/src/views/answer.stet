@@ -1,8 +1,8 @@
 // Each liquid's half point, in words.
+import ../figures/fraction { Fraction, molar }
+import ../figures/readings { decibars_per_osmole }
+import ../results/curve { Point }
 import ../sim/drop { Liquid }
-import ./curve { Point }
-import ./fraction { Fraction, molar }
-import ./readings { decibars_per_osmole }
 
 pub view Answer(liquid: Liquid, line: [Point]) {
   <section class="answer {liquid.name}">

@@ -1,12 +1,12 @@
 // The button that adds a file's rows to the results, and what it has to say afterward.
 import browser
 import uploads
+import ../figures/fraction { molar }
+import ../results/row_file { Fault, Refusal }
+import ../results/row_lines
+import ../results/slider
 import ../sim/world { last_slide }
-import ./fraction { molar }
-import ./logbook
-import ./row_file { Fault, Refusal }
-import ./row_lines
-import ./slider
+import ../state/row_store
 
 data Outcome { message: Text, is_refusal: Bool = false }
 
@@ -43,7 +43,7 @@ action add(file: File) {
     return refuse(name, reason_for(refusal))
   }
 
-  logbook.add_all(rows)
+  row_store.add_all(rows)
   @outcome = Outcome { message: "Added {rows.size.with_noun("row", "rows")} from {name}." }
 }
 

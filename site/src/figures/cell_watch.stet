@@ -9,21 +9,21 @@ pub const history_size = 200
 const first_watched = vec2(20, 52)
 
 // Each line has a percentage for every cell.
-pub type Notebook { pub readonly watched: Int, lines: List<List<Int>> = [] }
+pub type CellWatch { pub readonly watched: Int, lines: List<List<Int>> = [] }
 
-pub fn Notebook.new(world: World) -> Notebook {
-  Notebook { watched: world.cell_nearest(first_watched) }
+pub fn CellWatch.new(world: World) -> CellWatch {
+  CellWatch { watched: world.cell_nearest(first_watched) }
 }
 
 // Turns to the cell at a place, and returns whether that's a change.
-pub fn Notebook.watch(edit self, world: World, place: Vec2) -> Bool {
+pub fn CellWatch.turn_to(edit self, world: World, place: Vec2) -> Bool {
   id = world.cell_at(place) else return false
   replace(edit @watched, id) != id
 }
 
-pub fn Notebook.record(edit self, world: World) {
+pub fn CellWatch.record(edit self, world: World) {
   if @lines.size == history_size { @lines.remove_range(0, 1) }
   @lines.push(world.slide.cells.map(cell => percent_full(cell)))
 }
 
-pub fn Notebook.history(self) -> List<Int> { @lines.map(line => line[@watched]) }
+pub fn CellWatch.history(self) -> List<Int> { @lines.map(line => line[@watched]) }

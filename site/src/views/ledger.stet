@@ -1,7 +1,7 @@
 // The dialog that shows where every unit is.
 import extra/data_table
 import widgets/dialog
-import ./accounts { Account }
+import ../figures/accounts { Account }
 import ./columns { figures, words }
 
 pub view Ledger(rows: List<Account>, on.close) {

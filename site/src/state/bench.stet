@@ -4,18 +4,18 @@ import gpu
 import graphics
 import shading { Vec2 }
 import extra/gestures { Motion }
+import ../draw/eyepiece { Eyepiece }
 import ../draw/scene
+import ../figures/accounts { Account, accounts_of }
+import ../figures/cell_watch { CellWatch }
+import ../figures/readings { Reading, Tally }
+import ../results/soak { Ending, Progress, Soak }
 import ../sim/drop { Solution }
 import ../sim/grid
 import ../sim/hand { Hand, Tool }
+import ../sim/lesson { Lesson }
 import ../sim/world { SlideNumber, World, slide_after, steps_per_second }
-import ./accounts { Account, accounts_of }
-import ./eyepiece { Eyepiece }
-import ./lesson { Lesson }
-import ./logbook
-import ./notebook { Notebook }
-import ./readings { Reading, Tally }
-import ./soak { Ending, Progress, Soak }
+import ./row_store
 
 const steps_between_readings = 6
 
@@ -173,8 +173,8 @@ task find_gpu {
 task play {
   restart on @slide_number
 
-  var world = World(@slide_number), notes = Notebook(world)
-  take_readings(world, notes)
+  var world = World(@slide_number), watch = CellWatch(world)
+  take_readings(world, watch)
   var last_frame = await Window.next_frame(), steps_due = 0.25
   loop {
     now = await Window.next_frame()
@@ -189,18 +189,18 @@ task play {
 
     deadline = Clock.monotonic() + time_to_hurry(seconds)
     while steps_due >= 1.0 {
-      step(edit world, edit notes)
+      step(edit world, edit watch)
       steps_due -= 1.0
       for _ in 1..soaking_speed {
         if @soaking is none or Clock.monotonic() > deadline { break }
-        step(edit world, edit notes)
+        step(edit world, edit watch)
       }
     }
 
     // A pause may come between two readings.
-    has_turned = @student.place is some(place) and notes.watch(world, place)
-    if has_turned or @is_paused { take_readings(world, notes) }
-    show(canvas, world, notes.watched)
+    has_turned = @student.place is some(place) and watch.turn_to(world, place)
+    if has_turned or @is_paused { take_readings(world, watch) }
+    show(canvas, world, watch.watched)
   }
 }
 
@@ -210,25 +210,25 @@ fn time_to_hurry(frame_seconds: F64) -> Duration {
   Duration.from_ms(max((frame_seconds * 500.0).to_int_clamped(), 25))
 }
 
-fn step(edit world: World, edit notes: Notebook) {
-  teach(edit world, edit notes)
+fn step(edit world: World, edit watch: CellWatch) {
+  teach(edit world, edit watch)
   @student.step(edit world)
   keep_soaking(edit world)
   world.step()
   if world.steps % steps_between_readings == 0 {
-    notes.record(world)
-    take_readings(world, notes)
+    watch.record(world)
+    take_readings(world, watch)
   }
 }
 
-fn teach(edit world: World, edit notes: Notebook) {
+fn teach(edit world: World, edit watch: CellWatch) {
   var teaching = @teacher else return
   teaching.step(edit world)
   @teacher = teaching
   playing = teaching.scene() else return mount_fresh_slide()
 
   if playing.tool.liquid is none and teaching.hand.steps_held == 1 {
-    _ = notes.watch(world, playing.place)
+    _ = watch.turn_to(world, playing.place)
   }
 
   (subject, scale) = if playing.is_close_up { (lesson.close_up, 2.6) } else { (grid.middle, 1.0) }
@@ -239,14 +239,14 @@ fn keep_soaking(edit world: World) {
   var running = @soaking else return
   @ending = running.step(edit world, @slide_number)
   @soaking = if @ending is none { running } else { none }
-  if @ending is some(:settled(row)) { logbook.record(row) }
+  if @ending is some(:settled(row)) { row_store.record(row) }
 }
 
-fn take_readings(world: World, notes: Notebook) {
+fn take_readings(world: World, watch: CellWatch) {
   @census = readings.census(world.slide.cells)
   @accounts = accounts_of(world.slide)
-  @reading = Reading(world, notes.watched)
-  @history = notes.history()
+  @reading = Reading(world, watch.watched)
+  @history = watch.history()
   @progress = @soaking?.progress(world.slide.cells)
 }
 

@@ -1,7 +1,7 @@
 // The percentage of plasmolyzed cells against strength, with a line for each liquid.
+import ../figures/fraction { molar }
+import ../results/curve { Point }
 import ../sim/drop { Liquid }
-import ./curve { Point }
-import ./fraction { molar }
 
 // The plot is this large, with its top left corner at (0, 0). The labels are round it.
 const width = 300.0

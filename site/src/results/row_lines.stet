@@ -1,8 +1,8 @@
 // The rows as they're written out, for the table in Results and for Download's file.
 import csv
 import fields
-import ./fraction { molar }
-import ./results { Entry }
+import ../figures/fraction { molar }
+import ../results/row_list { Entry }
 
 // `number` counts the rows from 1. The other fields are named as the file's columns are.
 pub data Line {

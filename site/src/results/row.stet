@@ -1,11 +1,11 @@
 // What one soak found.
 import json { Json }
+import ../figures/fraction { Fraction }
 import ../rules/balance { is_near_balance }
 import ../rules/cell { Cell }
 import ../rules/condition { count_in, is_counted_as }
 import ../sim/drop { Liquid, Solution }
 import ../sim/grid
-import ./fraction { Fraction }
 
 // A cell covers at least one square.
 pub type Count = Int where 0 <= it <= grid.square_count

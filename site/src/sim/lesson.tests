@@ -1,5 +1,5 @@
+import ../figures/readings
 import ../rules/condition { Condition }
-import ./readings
 
 fn Lesson.play_until(edit self, edit world: World, scenes_done: Int) {
   while @scenes_done < scenes_done {

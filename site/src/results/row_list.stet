@@ -6,23 +6,23 @@ import ./row { Row }
 // place.
 pub data Entry { key id: Size, row: Row }
 
-pub type Results { pub readonly entries: List<Entry> = [], next_id: Size = 0 }
+pub type RowList { pub readonly entries: List<Entry> = [], next_id: Size = 0 }
   claim every entry in @entries { entry.id < @next_id }
 
-pub Results is Json
+pub RowList is Json
 
-pub fn Results.new() -> Results { Results {} }
+pub fn RowList.new() -> RowList { RowList {} }
 
-pub fn Results.rows(self) -> List<Row> { @entries.map(entry => entry.row) }
+pub fn RowList.rows(self) -> List<Row> { @entries.map(entry => entry.row) }
 
-pub fn Results.add(edit self, row: Row) {
+pub fn RowList.add(edit self, row: Row) {
   claim @entries == old @entries + [Entry { id: old @next_id, row }]
 
   @entries.push(Entry { id: @next_id, row })
   @next_id += 1
 }
 
-pub fn Results.add_all(edit self, rows: [Row]) {
+pub fn RowList.add_all(edit self, rows: [Row]) {
   spec kept = old @entries
   claim @entries.size == kept.size + rows.size
   claim every k in 0..kept.size { @entries[k] == kept[k] }
@@ -35,13 +35,13 @@ pub fn Results.add_all(edit self, rows: [Row]) {
   for row in rows { @add(row) }
 }
 
-pub fn Results.delete(edit self, id: Int) {
+pub fn RowList.delete(edit self, id: Int) {
   claim @entries == (old @entries).filter(entry => entry.id != id)
 
   @entries.retain(entry => entry.id != id)
 }
 
-pub fn Results.clear(edit self) {
+pub fn RowList.clear(edit self) {
   claim @entries.is_empty()
 
   @entries.clear()
@@ -51,11 +51,11 @@ pub fn Results.clear(edit self) {
 
 // What one tab has done to the results. It can be done to them afresh, whatever other tabs have
 // saved meanwhile. `added` has ids of its own, which go on from the results' last.
-pub type Changes { added: Results = Results(), deleted: Set<Entry> = Set() }
+pub type Changes { added: RowList = RowList(), deleted: Set<Entry> = Set() }
 
 pub fn Changes.new() -> Changes { Changes {} }
 
-pub fn Results.apply(edit self, changes: Changes) {
+pub fn RowList.apply(edit self, changes: Changes) {
   claim @entries.map(entry => (Int(entry.id), entry.row)) == changed(old self, changes)
 
   @entries.retain(entry => not changes.deleted.has(entry))
@@ -65,7 +65,7 @@ pub fn Results.apply(edit self, changes: Changes) {
 }
 
 // The saved rows that weren't deleted, and then those that were added, each with its id.
-spec fn changed(saved: Results, changes: Changes) -> [(Int, Row)] {
+spec fn changed(saved: RowList, changes: Changes) -> [(Int, Row)] {
   saved.entries
       .filter(entry => not changes.deleted.has(entry))
       .map(entry => (Int(entry.id), entry.row))
@@ -79,7 +79,7 @@ pub fn Changes.add_all(edit self, rows: [Row]) {
 }
 
 // `id` is the one that the row has once the changes are applied to `saved`.
-pub fn Changes.delete(edit self, saved: Results, id: Int) {
+pub fn Changes.delete(edit self, saved: RowList, id: Int) {
   claim @added.entries == (old @added.entries).filter(entry => saved.next_id + entry.id != id)
   claim every entry: Entry {
     @deleted.has(entry)
@@ -93,7 +93,7 @@ pub fn Changes.delete(edit self, saved: Results, id: Int) {
 }
 
 // Rows that another tab saves later aren't cleared.
-pub fn Changes.clear(edit self, saved: Results) {
+pub fn Changes.clear(edit self, saved: RowList) {
   claim changed(saved, self).is_empty()
   claim every entry: Entry { @deleted.has(entry) == saved.entries.has(entry) }
 
