@@ -4,7 +4,7 @@ import widgets/shortcuts
 import widgets/tooltips
 import ./results/row { Row }
 import ./results/row_file
-import ./results/row_list { Changes, RowList }
+import ./results/row_list { Changes }
 import ./results/soak { Soak }
 import ./rules/slide { Slide }
 import ./sim/hand { Hand }
@@ -37,11 +37,10 @@ claim never uses Slide.blot except [Paper.step]
 // Only a soak or a file makes a row. A file's rows are added only once all of it has been taken.
 claim never uses Row.new except [Soak.step]
 claim never uses Row.from_file except [row_file.rows_in]
-claim before row_store.add_all(rows) { row_file.rows_in returned rows }
+claim before row_store.add_from_file(rows) { row_file.rows_in returned rows }
 
 // The rows are cleared only after a yes.
 claim before row_store.clear() { dialog.confirm returned true }
-claim never uses RowList.clear except [row_store.clear]
 claim never uses Changes.clear except [row_store.clear]
 
 view Page() {

@@ -10,7 +10,11 @@ import ../sim/grid
 // A cell covers at least one square.
 pub type Count = Int where 0 <= it <= grid.square_count
 
-// Nothing can change a row, and only a settled slide or a file can make one. Water's strength is 0.
+// Nothing can change a row. It comes from a settled slide, from a file, or from what the browser
+// has saved. Water's strength is 0.
+//
+// `slide` isn't a SlideNumber, since files were once taken with any whole number there. Such rows
+// may still be saved, and one row that doesn't fit this type makes the whole list unreadable.
 pub type Row {
   pub readonly slide: Int,
   pub readonly liquid: Liquid,

@@ -1,5 +1,5 @@
 import random
-import ../results/row_list { RowList }
+import ../results/row_list { Entry }
 import ../sim/drop { Solution }
 import ../tests/helpers/balance_model { final_water }
 import ../tests/helpers/files { file_of, header }
@@ -7,9 +7,7 @@ import ../tests/helpers/files { file_of, header }
 const good = "1,sugar,0.34,29,16,22,0,32.8"
 
 fn downloaded(rows: [Row]) -> Text {
-  var kept = RowList()
-  for row in rows { kept.add(row) }
-  row_lines.to_csv(kept.entries)
+  row_lines.to_csv(List.filled_by(rows.size, id => Entry { id, row: rows[id] }))
 }
 
 data Trial { slide: SlideNumber, liquid: Liquid, notch: u8, seed: u16 }

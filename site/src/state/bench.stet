@@ -239,7 +239,7 @@ fn keep_soaking(edit world: World) {
   var running = @soaking else return
   @ending = running.step(edit world, @slide_number)
   @soaking = if @ending is none { running } else { none }
-  if @ending is some(:settled(row)) { row_store.record(row) }
+  if @ending is some(:settled(row)) { row_store.add_from_soak(row) }
 }
 
 fn take_readings(world: World, watch: CellWatch) {

@@ -1,4 +1,5 @@
-// Keeps the results in the browser, where it allows that, and otherwise until the page is left.
+// Keeps the rows in the browser, where it allows that, and otherwise until the page is left. Each
+// change joins `unsaved`, and stays there until a save works.
 import storage
 import ../results/row { Row }
 import ../results/row_list { Changes, RowList }
@@ -10,18 +11,20 @@ live reader = storage.slot(key, RowList())
 live writer = storage.slot(key, RowList(), shows_notice: false)
 var unsaved = Changes()
 
-pub live kept: RowList = with_changes(@reader.value, @unsaved)
+// The saved rows, with this tab's unsaved changes.
+pub live shown: RowList = with_changes(@reader.value, @unsaved)
 
 // Whether the latest change wasn't saved, and the student has yet to dismiss that.
 pub var has_warning = false
 
-pub fn record(row: Row) {
-  @unsaved.add_all([row])
-  save()
-}
+// A file's rows have an entrance of their own, so that app.stet can claim that they're all of one
+// file's, and have been checked.
+pub fn add_from_file(rows: [Row]) { add(rows) }
 
-pub fn add_all(rows: [Row]) {
-  @unsaved.add_all(rows)
+pub fn add_from_soak(row: Row) { add([row]) }
+
+fn add(rows: [Row]) {
+  @unsaved.add(rows)
   save()
 }
 
@@ -44,7 +47,7 @@ fn save() {
   if @writer.has_failed {
     // The writer's own value is out of date, and has the changes already.
     @reader.read_again()
-    @writer.set(@kept)
+    @writer.set(@shown)
   } else {
     @writer.change(it => it.apply(changes))
   }

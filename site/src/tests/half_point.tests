@@ -75,8 +75,9 @@ test "a point at exactly 50% is the answer, even with none before it" {
   ]
 }
 
-// The exact answer has the two points' counts multiplied together, and so outgrows 64 bits.
-test "the answer holds for as many cells as files can pool" {
+// The exact answer has the two points' counts multiplied together, and so outgrows 64 bits. No
+// file can give such rows now, but saved ones aren't checked, and may have a cell for every square.
+test "the answer holds for saved rows with the largest counts that a row can have" {
   tab = open_results(
     List.filled(100, saved_row("brine", 990, 0, of: 14_976))
       + List.filled(100, saved_row("brine", 1000, 14_976, of: 14_976))

@@ -43,7 +43,7 @@ action add(file: File) {
     return refuse(name, reason_for(refusal))
   }
 
-  row_store.add_all(rows)
+  row_store.add_from_file(rows)
   @outcome = Outcome { message: "Added {rows.size.with_noun("row", "rows")} from {name}." }
 }
 

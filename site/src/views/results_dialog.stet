@@ -11,9 +11,9 @@ import ./graph { Graph }
 import ./results_table { ResultsTable }
 
 pub view ResultsDialog(on.close) {
-  live entries = row_store.kept.entries
-  live sugar = curve.points(row_store.kept.rows(), :syrup)
-  live brine = curve.points(row_store.kept.rows(), :brine)
+  live entries = row_store.shown.entries
+  live sugar = curve.points(row_store.shown.rows(), :syrup)
+  live brine = curve.points(row_store.shown.rows(), :brine)
 
   fn close() {
     add_file.forget_outcome()
@@ -63,6 +63,6 @@ action ask_to_clear() {
 
 fn download() {
   Files.download(
-    File([row_lines.to_csv(row_store.kept.entries)], "onion-skin-results.csv", type: "text/csv")
+    File([row_lines.to_csv(row_store.shown.entries)], "onion-skin-results.csv", type: "text/csv")
   )
 }
