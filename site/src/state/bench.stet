@@ -9,13 +9,12 @@ import ../draw/scene
 import ../figures/accounts { Account, accounts_of }
 import ../figures/cell_watch { CellWatch }
 import ../figures/readings { Reading, Tally }
-import ../results/soak { Ending, Progress, Soak }
 import ../sim/drop { Solution }
 import ../sim/grid
 import ../sim/hand { Hand, Tool }
 import ../sim/lesson { Lesson }
 import ../sim/world { SlideNumber, World, slide_after, steps_per_second }
-import ./row_store
+import ./soaking
 
 const steps_between_readings = 6
 
@@ -38,11 +37,6 @@ var screen: HTMLCanvasElement? = none
 // The pixel where the pointer last was, which may be off the picture.
 var pointer = (0.0, 0.0)
 var teacher: Lesson? = Lesson()
-
-// The soak that's under way, and how far it's got. `ending` is how the last one ended by itself.
-pub var soaking: Soak? = none
-pub var progress: Progress? = none
-pub var ending: Ending? = none
 
 // The hand whose tool is lit.
 pub live active: Hand = @teacher?.hand else @student
@@ -87,7 +81,7 @@ pub fn set_strength(millimolar: Size) {
 pub fn toggle_pause() { @is_paused = not @is_paused }
 
 pub fn mount_fresh_slide() {
-  stop_soak()
+  soaking.stop()
   @slide_number = slide_after(@slide_number)
   @student.withdraw()
   if @teacher is not none { @teacher = Lesson() }
@@ -127,7 +121,7 @@ pub fn nudge(by: Vec2) {
 pub fn press() {
   if @has_gpu != true { return }
   if @student.tool != :look {
-    stop_soak()
+    soaking.stop()
     @is_paused = false
   }
 
@@ -148,11 +142,9 @@ pub fn start_soak() {
   liquid = @active.tool.liquid else return
   take_over()
   @student.lift()
-  @soaking = Soak(Solution { liquid, millimolar: @student.millimolar })
-  (@progress, @ending, @is_paused) = (none, none, false)
+  soaking.start(Solution { liquid, millimolar: @student.millimolar })
+  @is_paused = false
 }
-
-pub fn stop_soak() { (@soaking, @ending) = (none, none) }
 
 // ## Running
 
@@ -192,7 +184,7 @@ task play {
       step(edit world, edit watch)
       steps_due -= 1.0
       for _ in 1..soaking_speed {
-        if @soaking is none or Clock.monotonic() > deadline { break }
+        if not soaking.is_running or Clock.monotonic() > deadline { break }
         step(edit world, edit watch)
       }
     }
@@ -213,7 +205,7 @@ fn time_to_hurry(frame_seconds: F64) -> Duration {
 fn step(edit world: World, edit watch: CellWatch) {
   teach(edit world, edit watch)
   @student.step(edit world)
-  keep_soaking(edit world)
+  soaking.step(edit world, @slide_number)
   world.step()
   if world.steps % steps_between_readings == 0 {
     watch.record(world)
@@ -235,19 +227,12 @@ fn teach(edit world: World, edit watch: CellWatch) {
   @viewer.glide_toward(subject, scale)
 }
 
-fn keep_soaking(edit world: World) {
-  var running = @soaking else return
-  @ending = running.step(edit world, @slide_number)
-  @soaking = if @ending is none { running } else { none }
-  if @ending is some(:settled(row)) { row_store.add_from_soak(row) }
-}
-
 fn take_readings(world: World, watch: CellWatch) {
   @census = readings.census(world.slide.cells)
   @accounts = accounts_of(world.slide)
   @reading = Reading(world, watch.watched)
   @history = watch.history()
-  @progress = @soaking?.progress(world.slide.cells)
+  soaking.count_settled(world.slide.cells)
 }
 
 fn show(canvas: HTMLCanvasElement, world: World, watched: Int) {
@@ -259,6 +244,6 @@ fn show(canvas: HTMLCanvasElement, world: World, watched: Int) {
   })
 
   var hands: List<Hand> = [@active]
-  if @soaking is some(running) { hands.insert(0, running.hand) }
+  if soaking.pipette() is some(pipette) { hands.insert(0, pipette) }
   scene.draw(canvas, world, hands, watched, @viewer.camera())
 }

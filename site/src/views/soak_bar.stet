@@ -3,34 +3,29 @@ import ../figures/fraction { molar }
 import ../results/soak { Ending }
 import ../sim/drop { Liquid }
 import ../state/bench
+import ../state/soaking
 
 pub view SoakBar(on.results) {
-  live is_running = bench.soaking is not none
-
-  <section
-    class="soak"
-    class.has-news={@is_running or bench.ending is not none}
-    aria-label="Soaking"
-  >
+  <section class="soak" class.has-news={soaking.phase is not :idle} aria-label="Soaking">
     <div class="row">
       <button
-        disabled={not @is_running and not bench.can_soak}
-        on.click={if @is_running { bench.stop_soak() } else { bench.start_soak() }}
+        disabled={not soaking.is_running and not bench.can_soak}
+        on.click={if soaking.is_running { soaking.stop() } else { bench.start_soak() }}
       >
-        if @is_running { "Stop" } else { "Soak" }
+        if soaking.is_running { "Stop" } else { "Soak" }
       </button>
       <button on.click={on.results()}>"Results"</button>
     </div>
     <p role="status">
-      if bench.soaking is some(running) {
-        "Dripping {name_of(running.solution.liquid, running.solution.millimolar)}."
-      } else if bench.ending is some(ending) {
-        {report(ending)}
+      if soaking.phase is :running(soak, _) {
+        "Dripping {name_of(soak.solution.liquid, soak.solution.millimolar)}."
+      } else if soaking.phase is :ended(ending) {
+        {in_words(ending)}
       }
     </p>
 
     // This changes too often to be read out.
-    if @is_running and bench.progress is some(progress) {
+    if soaking.phase is :running(_, some(progress)) {
       <p class="muted">"{progress.settled} of {progress.unbroken} cells have settled."</p>
     }
   </section>
@@ -40,7 +35,7 @@ fn name_of(liquid: Liquid, millimolar: Size) -> Text {
   if liquid == :water { "water" } else { "{molar(millimolar)} mol/L {liquid.label}" }
 }
 
-fn report(ending: Ending) -> Text {
+fn in_words(ending: Ending) -> Text {
   match ending {
     :settled(row) =>
       "Recorded a row: {row.percent()}% plasmolyzed in {name_of(row.liquid, row.millimolar)}."
