@@ -2,9 +2,7 @@
 import browser
 import gpu
 import graphics
-import shading { Vec2 }
 import extra/gestures { Motion }
-import ../draw/eyepiece { Eyepiece }
 import ../draw/scene
 import ../figures/accounts { Account, accounts_of }
 import ../figures/cell_watch { CellWatch }
@@ -15,6 +13,7 @@ import ../sim/hand { Hand, Tool }
 import ../sim/lesson { Lesson }
 import ../sim/world { SlideNumber, World, slide_after, steps_per_second }
 import ./soaking
+import ./student
 
 const steps_between_readings = 6
 
@@ -22,8 +21,6 @@ const steps_between_readings = 6
 const soaking_speed = 4
 
 pub var has_gpu: Bool? = none
-pub var student = Hand()
-pub var viewer = Eyepiece {}
 pub var is_paused = false
 pub var census: List<Tally> = []
 pub var accounts: List<Account> = []
@@ -33,13 +30,12 @@ pub var reading: Reading? = none
 pub var history: List<Int> = []
 pub var slide_number: SlideNumber = 1
 var screen: HTMLCanvasElement? = none
-
-// The pixel where the pointer last was, which may be off the picture.
-var pointer = (0.0, 0.0)
 var teacher: Lesson? = Lesson()
 
+pub live is_teaching = @teacher is not none
+
 // The hand whose tool is lit.
-pub live active: Hand = @teacher?.hand else @student
+pub live active: Hand = @teacher?.hand else student.hand
 pub live caption: Text? = @teacher?.scene()?.caption
 
 pub live can_soak = @active.tool.liquid is not none
@@ -51,98 +47,48 @@ pub fn attach(canvas: HTMLCanvasElement) { @screen = canvas }
 
 pub fn start_lesson() {
   mount_fresh_slide()
-  (@teacher, @student, @is_paused) = (Lesson(), Hand(), false)
+  student.start_over()
+  (@teacher, @is_paused) = (Lesson(), false)
 }
 
 // The student is handed whichever tool the lesson was using, since that's the one that's lit.
-fn take_over() {
-  if @teacher.take() is some(ended) { @student.tool = ended.hand.tool }
-}
-
-// Ends any lesson, and returns whether the press may go on to use the tool. A broken cell can't be
-// mended, so it mayn't use a needle or a flame that the student never picked up.
-pub fn take_over_by_press() -> Bool {
-  is_harmful = @teacher is some(teaching) and teaching.hand.tool is :needle | :flame
-  take_over()
-  not is_harmful
+pub fn take_over() {
+  if @teacher.take() is some(ended) { student.set_tool(ended.hand.tool) }
 }
 
 pub fn pick_up(tool: Tool) {
   take_over()
-  @student.lift()
-  @student.tool = tool
+  student.lift()
+  student.set_tool(tool)
 }
 
 pub fn set_strength(millimolar: Size) {
   take_over()
-  @student.millimolar = millimolar
-}
-
-pub fn toggle_pause() { @is_paused = not @is_paused }
-
-pub fn mount_fresh_slide() {
-  soaking.stop()
-  @slide_number = slide_after(@slide_number)
-  @student.withdraw()
-  if @teacher is not none { @teacher = Lesson() }
+  student.set_strength(millimolar)
 }
 
 pub fn move_view(motion: Motion) {
   take_over()
-  var moved = copy @viewer
-  moved.follow(motion)
-  change_view(moved)
+  student.move_view(motion)
 }
 
-// This moves the slide under the pointer, so it ends a scratch.
-fn change_view(viewer: Eyepiece) {
-  if viewer == @viewer { return }
-  @viewer = viewer
-  if @student.tool == :needle { @student.lift() }
+pub fn toggle_pause() { @is_paused = not @is_paused }
+
+pub fn resume() { @is_paused = false }
+
+pub fn mount_fresh_slide() {
+  soaking.stop()
+  @slide_number = slide_after(@slide_number)
+  student.withdraw()
+  if @is_teaching { @teacher = Lesson() }
 }
-
-// The hand goes the way that the pointer went, but only while that's on the picture.
-pub fn point_at(x: F64, y: F64) {
-  (from_x, from_y) = replace(edit @pointer, (x, y))
-  (from, to) = (@viewer.place_at(from_x, from_y), @viewer.place_at(x, y))
-  @student.leave()
-  for place in @viewer.part_in_sight([from, to]) { @student.move_to(place) }
-  if @viewer.has_pixel(x, y) { @student.move_to(to) } else { @student.leave() }
-}
-
-// A key can't fetch back a tool that's being held off the picture, and go on using it.
-pub fn nudge(by: Vec2) {
-  take_over()
-  if @student.place is none { @student.lift() }
-  @student.move_to(@viewer.nudge(@student.place, by))
-}
-
-// Without a GPU the slide isn't drawn, so nobody could have aimed.
-pub fn press() {
-  if @has_gpu != true { return }
-  if @student.tool != :look {
-    soaking.stop()
-    @is_paused = false
-  }
-
-  @student.press()
-}
-
-// A zoom may have left the needle out of sight, and then this only brings it into view.
-pub fn press_by_key() {
-  is_hidden = @student.place is some(place) and @viewer.part_in_sight([place]).is_empty()
-  nudge(Vec2.zero())
-  if @student.tool != :needle or not is_hidden { press() }
-}
-
-pub fn lift() { @student.lift() }
 
 // A pipette that's still held down would go on dripping beside the soak's.
 pub fn start_soak() {
   liquid = @active.tool.liquid else return
   take_over()
-  @student.lift()
-  soaking.start(Solution { liquid, millimolar: @student.millimolar })
+  student.lift()
+  soaking.start(Solution { liquid, millimolar: student.hand.millimolar })
   @is_paused = false
 }
 
@@ -190,7 +136,7 @@ task play {
     }
 
     // A pause may come between two readings.
-    has_turned = @student.place is some(place) and watch.turn_to(world, place)
+    has_turned = student.hand.place is some(place) and watch.turn_to(world, place)
     if has_turned or @is_paused { take_readings(world, watch) }
     show(canvas, world, watch.watched)
   }
@@ -204,7 +150,7 @@ fn time_to_hurry(frame_seconds: F64) -> Duration {
 
 fn step(edit world: World, edit watch: CellWatch) {
   teach(edit world, edit watch)
-  @student.step(edit world)
+  student.step(edit world)
   soaking.step(edit world, @slide_number)
   world.step()
   if world.steps % steps_between_readings == 0 {
@@ -224,7 +170,7 @@ fn teach(edit world: World, edit watch: CellWatch) {
   }
 
   (subject, scale) = if playing.is_close_up { (lesson.close_up, 2.6) } else { (grid.middle, 1.0) }
-  @viewer.glide_toward(subject, scale)
+  student.glide_view(subject, scale)
 }
 
 fn take_readings(world: World, watch: CellWatch) {
@@ -237,13 +183,8 @@ fn take_readings(world: World, watch: CellWatch) {
 
 fn show(canvas: HTMLCanvasElement, world: World, watched: Int) {
   graphics.resize_to_display(canvas)
-  change_view(Eyepiece {
-    ..@viewer,
-    width: F64(canvas.client_width),
-    height: F64(canvas.client_height),
-  })
-
+  student.resize_view(F64(canvas.client_width), F64(canvas.client_height))
   var hands: List<Hand> = [@active]
   if soaking.pipette() is some(pipette) { hands.insert(0, pipette) }
-  scene.draw(canvas, world, hands, watched, @viewer.camera())
+  scene.draw(canvas, world, hands, watched, student.viewer.camera())
 }

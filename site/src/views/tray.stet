@@ -7,6 +7,7 @@ import ../results/slider
 import ../sim/hand { Tool }
 import ../state/bench
 import ../state/second_half
+import ../state/student
 
 table label(tool: Tool) -> Str {
   :brine  => "Brine"
@@ -58,11 +59,11 @@ pub view Tray() {
         max={slider.strongest}
         step={slider.step}
         disabled={@held is not :brine | :syrup}
-        value={bench.student.millimolar}
+        value={student.hand.millimolar}
         on.mount={second_half.shield_from_touch(element)}
         on.input={bench.set_strength(value)}
       />
-      <output>"{molar(bench.student.millimolar)} mol/L"</output>
+      <output>"{molar(student.hand.millimolar)} mol/L"</output>
     </div>
   </section>
 }
