@@ -13,6 +13,7 @@ import ./sim/tissue { Site }
 import ./sim/warmth { Warmth }
 import ./sim/world { World }
 import ./state/bench
+import ./state/panel
 import ./state/row_store
 import ./state/second_half
 import ./views/gauges { CellGauge, Census }
@@ -60,8 +61,8 @@ view Page() {
       <h1>"Onion Skin and Salt"</h1>
       <Tray/>
       <SoakBar on.results={@shows_results = true}/>
-      if bench.reading is some(reading) { <CellGauge reading={reading} history={bench.history}/> }
-      <Census tallies={bench.census}/>
+      if panel.reading is some(reading) { <CellGauge reading={reading} history={panel.history}/> }
+      <Census tallies={panel.census}/>
       <footer>
         <button class="small" on.click={bench.toggle_pause()}>
           if bench.is_paused { "Resume" } else { "Pause" }
@@ -72,7 +73,7 @@ view Page() {
       </footer>
     </aside>
     if @shows_ledger {
-      <Ledger rows={bench.accounts} on.close={@shows_ledger = false}/>
+      <Ledger rows={panel.accounts} on.close={@shows_ledger = false}/>
     }
     if @shows_results { <ResultsDialog on.close={@shows_results = false}/> }
     <dialog.ConfirmDialog/>

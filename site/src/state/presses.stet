@@ -6,6 +6,7 @@ import ../draw/eyepiece { Eyepiece }
 import ../sim/doubt { holds_back }
 import ../sim/hand { Tool }
 import ./bench
+import ./player
 import ./second_half { is_second_half }
 import ./soaking
 import ./student { is_held_back }
@@ -36,7 +37,7 @@ fn take_over() -> Bool {
 // Every press that counts ends here. Without a GPU the slide isn't drawn, so nobody could have
 // aimed.
 fn use_tool() {
-  if bench.has_gpu != true { return }
+  if player.has_gpu != true { return }
   if student.hand.tool != :look {
     soaking.stop()
     bench.resume()

@@ -5,6 +5,7 @@ import extra/gestures { Motion }
 import extra/zoomable/buttons
 import ../draw/eyepiece { most_zoom }
 import ../state/bench
+import ../state/player
 import ../state/presses
 import ../state/student
 
@@ -15,7 +16,7 @@ pub view Stage() {
       aria-label="Red onion skin under a microscope. The arrow keys move your tool, and Space uses it."
       tabindex="0"
       class.looking={student.hand.tool == :look}
-      on.mount={bench.attach(element)}
+      on.mount={player.attach(element)}
       on.pointerdown={presses.press(event)}
       on.pointermove={presses.move(event)}
       on.pointerup={presses.lift(event)}
@@ -30,7 +31,7 @@ pub view Stage() {
       can_zoom_out={student.viewer.zoom.scale > 1.0}
       on.zoom={zoom_by(value)}
     />
-    if bench.has_gpu == false {
+    if player.has_gpu == false {
       <p class="alert" role="alert">"This page needs WebGPU."</p>
     } else if bench.caption is some(caption) {
       <p class="caption">
