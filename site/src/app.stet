@@ -15,11 +15,11 @@ import ./sim/world { World }
 import ./state/bench
 import ./state/panel
 import ./state/row_store
-import ./state/second_half
 import ./views/gauges { CellGauge, Census }
 import ./views/ledger { Ledger }
 import ./views/results_dialog { ResultsDialog }
 import ./views/save_warning { SaveWarning }
+import ./views/second_half { GuardedMain }
 import ./views/soak_bar { SoakBar }
 import ./views/stage { Stage }
 import ./views/tray { Tray }
@@ -49,11 +49,8 @@ view Page() {
   var shows_ledger = false
   var shows_results = false
 
-  <main
+  <GuardedMain
     class="dark"
-    on.mount={second_half.shield_controls()}
-    on.pointerdown={second_half.note_press(event)}
-    on.pointerup={second_half.note_lift(event)}
     on.keydown={if @listener.press(event, tray.commands()) is some(tool) { bench.pick_up(tool) }}
   >
     <Stage/>
@@ -79,5 +76,5 @@ view Page() {
     <dialog.ConfirmDialog/>
     <SaveWarning/>
     <tooltips.Tooltips/>
-  </main>
+  </GuardedMain>
 }

@@ -7,7 +7,6 @@ import ../sim/doubt { holds_back }
 import ../sim/hand { Tool }
 import ./bench
 import ./player
-import ./second_half { is_second_half }
 import ./soaking
 import ./student { is_held_back }
 
@@ -67,7 +66,7 @@ pub fn press_arrow(by: Vec2) {
 // A mouse or a pen uses the tool at once. A second finger makes it a pinch, and no longer a use of
 // the tool.
 pub fn press(event: PointerEvent) {
-  if event.button != 0 or is_second_half(event) { return }
+  if event.button != 0 { return }
   @pointers.press(event)
   @undecided = none
   may_go_on = take_over()

@@ -27,6 +27,12 @@ test "the number keys choose tools, and only solutions have a strength" {
   expect tab.is_disabled("Strength")
 }
 
+test "a number key chooses its tool before anything has the focus" {
+  tab = open_tab("/")
+  tab.press("3")
+  expect tab.texts(css(".tool[aria-pressed=true]")) == ["Water"]
+}
+
 test "each of the slider's 96 stops reads its own strength" {
   tab = open_tab("/")
   for hundredths in 5..=100 {

@@ -137,3 +137,20 @@ test "a double tap on Dismiss doesn't delete the row that's behind it" {
     expect table_rows(tab).size == rows
   }
 }
+
+// The second half lands outside the dialog, where a later click closes it.
+test "a double click on Dismiss leaves the dialog that's behind it open" {
+  set_time_limit(5m)
+  tab = open_results([])
+  tab.resize(960, 560)
+  tab.set_storage_full(true)
+  _ = choose(tab, "a.csv", file_a)
+  for button in ["Close", each("Results", "Ledger")] { tab.press_in(button, "enter") }
+  (x, y) = middle_of(tab, "Dismiss")
+  tab.click("Dismiss")
+  for (delay, is_open) in [(450ms, true), (600ms, false)] {
+    wait(delay)
+    mouse.click(tab, :pixel(x, y))
+    expect tab.is_visible("Close") == is_open
+  }
+}

@@ -1,8 +1,8 @@
 // The dialog that shows where every unit is.
 import extra/data_table
-import widgets/dialog
 import ../figures/accounts { Account }
 import ./columns { figures, words }
+import ./second_half { GuardedDialog }
 
 pub view Ledger(rows: List<Account>, on.close) {
   live columns = [
@@ -15,12 +15,12 @@ pub view Ledger(rows: List<Account>, on.close) {
   ]
   live table = data_table.table(rows, row => row.substance, @columns)
 
-  <dialog.Dialog class="ledger" aria-label="Ledger" on.close={on.close()}>
+  <GuardedDialog class="ledger" aria-label="Ledger" on.close={on.close()}>
     <h2>"Where every unit is"</h2>
     <p class="muted">
       "Nothing is made or lost. It only moves between the cells, the bath and the paper."
     </p>
     <data_table.Table table={@table} label="Units of each substance"/>
     <footer><button on.click={on.close()}>"Close"</button></footer>
-  </dialog.Dialog>
+  </GuardedDialog>
 }

@@ -4,11 +4,11 @@ import widgets/dialog
 import ../results/curve
 import ../results/row_lines
 import ../state/row_store
-import ../state/second_half
 import ./add_file { AddFile, FileNews }
 import ./answer { Answer }
 import ./graph { Graph }
 import ./results_table { ResultsTable }
+import ./second_half { GuardedDialog }
 
 pub view ResultsDialog(on.close) {
   live entries = row_store.shown.entries
@@ -20,12 +20,7 @@ pub view ResultsDialog(on.close) {
     on.close()
   }
 
-  <dialog.Dialog
-    class="report"
-    aria-label="Results"
-    on.close={close()}
-    on.pointerdown={second_half.note_press(event)}
-  >
+  <GuardedDialog class="report" aria-label="Results" on.close={close()}>
     // The buttons come first, since the table may be long.
     <header class="row">
       <h2>"How strong is the sap?"</h2>
@@ -43,7 +38,7 @@ pub view ResultsDialog(on.close) {
       </div>
     </div>
     <ResultsTable entries={@entries} on.delete={row_store.delete(value)}/>
-  </dialog.Dialog>
+  </GuardedDialog>
 }
 
 action ask_to_clear() {

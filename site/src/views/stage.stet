@@ -8,6 +8,7 @@ import ../state/bench
 import ../state/player
 import ../state/presses
 import ../state/student
+import ./second_half { is_second_half }
 
 pub view Stage() {
   <div class="stage">
@@ -17,7 +18,7 @@ pub view Stage() {
       tabindex="0"
       class.looking={student.hand.tool == :look}
       on.mount={player.attach(element)}
-      on.pointerdown={presses.press(event)}
+      on.pointerdown={if not is_second_half(event) { presses.press(event) }}
       on.pointermove={presses.move(event)}
       on.pointerup={presses.lift(event)}
       on.pointercancel={presses.cancel(event)}

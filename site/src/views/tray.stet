@@ -1,12 +1,10 @@
 // The tools to choose from.
-import browser
 import icons { Icon }
 import widgets/shortcuts
 import ../figures/fraction { molar }
 import ../results/slider
 import ../sim/hand { Tool }
 import ../state/bench
-import ../state/second_half
 import ../state/student
 
 table label(tool: Tool) -> Str {
@@ -60,7 +58,6 @@ pub view Tray() {
         step={slider.step}
         disabled={@held is not :brine | :syrup}
         value={student.hand.millimolar}
-        on.mount={second_half.shield_from_touch(element)}
         on.input={bench.set_strength(value)}
       />
       <output>"{molar(student.hand.millimolar)} mol/L"</output>
